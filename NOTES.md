@@ -1,0 +1,17 @@
+# Notes
+
+## Open questions
+- **Should a shift be able to nest a line under its sibling?** SPEC.md says that every operation
+  keeps every parent, so that shift is refused, though an editor's Tab key would allow it.
+- **How wide may a tab be?** SPEC.md gives no limit. Widths of 1 to 16,384 are accepted, since a
+  column then fits in an Int in even the longest text.
+
+## Rules that must always hold
+1. Nothing in my text changes but the whitespace at the start of its lines. Line endings stay as
+   they were.
+2. Every line has the same parent after an operation as it had before.
+3. A shift moves the lines that I picked by just the distance that I asked for, and no others. If
+   that would change a parent or pass the left edge it's refused, and otherwise it goes through.
+4. Converting between tabs and spaces leaves every line in the column where it started.
+5. Stripping a margin takes off all of it, so stripping again changes nothing.
+6. A guess never passes off mixed or missing evidence as a clear answer.
