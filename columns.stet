@@ -1,0 +1,71 @@
+// Converts between a run of tabs and spaces and the column that it reaches.
+
+// A text has at most 2^48 bytes, so with this limit every column fits in an Int.
+pub type TabWidth = Int where 1 <= it <= 16_384
+
+// How indentation is written. With `tabs`, spaces pad out whatever is left after the last tab stop.
+pub type Style = tabs | spaces
+
+// The column that `indent` reaches. A tab goes to the next tab stop, and a space goes one column.
+pub spec fn column_after(indent: [u8], tab_width: TabWidth) -> Int {
+  claim indent.size <= result <= indent.size * tab_width
+
+  last = indent.last() else return 0
+  before = column_after(indent[..indent.size - 1], tab_width)
+  if last == '\t' { (before / tab_width + 1) * tab_width } else { before + 1 }
+}
+
+pub fn width(indent: Str, tab_width: TabWidth) -> Int {
+  claim result == column_after(indent, tab_width)
+
+  var column = 0
+  for at, byte in indent.bytes {
+    invariant column == column_after(indent.bytes[..at], tab_width)
+
+    column = advance(column, byte, tab_width)
+  }
+
+  column
+}
+
+fn advance(column: Int, byte: u8, tab_width: TabWidth) -> Int {
+  if byte == '\t' { column - column % tab_width + tab_width } else { column + 1 }
+}
+
+// Returns the indentation that reaches `column`.
+pub fn spelled(column: Int, style: Style, tab_width: TabWidth) -> Text {
+  require column >= 0
+  claim column_after(result, tab_width) == column
+  claim is_written_in(result, style, tab_width)
+
+  tabs = match style {
+    :tabs => column / tab_width
+    :spaces => 0
+  }
+
+  indent = "\t".repeat(tabs) + " ".repeat(column - tabs * tab_width)
+  proof tabs_then_spaces(indent, tabs, tab_width)
+  indent
+}
+
+// With `tabs`, that means as many tabs as fit, and then fewer spaces than a tab is wide.
+pub spec fn is_written_in(indent: [u8], style: Style, tab_width: TabWidth) -> Bool {
+  tabs = if style is :tabs { column_after(indent, tab_width) / tab_width } else { 0 }
+  every at, byte in indent {
+    byte == if at < tabs { '\t' } else { ' ' }
+  }
+}
+
+proof fn tabs_then_spaces(indent: [u8], tabs: Int, tab_width: TabWidth) {
+  require 0 <= tabs <= indent.size
+  require every at, byte in indent {
+    byte == if at < tabs { '\t' } else { ' ' }
+  }
+
+  decreases indent.size
+  claim column_after(indent, tab_width) == tabs * tab_width + indent.size - tabs
+
+  if indent.size > 0 {
+    tabs_then_spaces(indent[..indent.size - 1], min(tabs, indent.size - 1), tab_width)
+  }
+}
