@@ -15,3 +15,7 @@
 4. Converting between tabs and spaces leaves every line in the column where it started.
 5. Stripping a margin takes off all of it, so stripping again changes nothing.
 6. A guess never passes off mixed or missing evidence as a clear answer.
+
+## Other rules
+- If whitespace comes before a byte order mark on the first line, it stays as it is, and the line's
+  indentation is what follows the mark. A mark on any other line is ordinary content.
