@@ -7,6 +7,7 @@ pub module
 
 import ./columns
 import ./layout { Layout }
+import ./nesting
 
 // The distance between tab stops, from 1 to 16,384 columns.
 pub type TabWidth = columns.TabWidth
@@ -20,4 +21,10 @@ pub fn convert(text: Str, style: Style, tab_width: TabWidth) -> Text {
   layout.with_indents(layout.lines.map(line => {
     columns.spelled(columns.width(line.indent, tab_width), style, tab_width)
   }))
+}
+
+// Returns each line's parent, which is the nearest earlier non-blank line that's indented less. A
+// blank line has none.
+pub fn parents(text: Str, tab_width: TabWidth) -> List<Int?> {
+  nesting.parents(Layout.of(text).columns(tab_width))
 }

@@ -1,0 +1,54 @@
+// Works out how lines nest from the columns that they start in. A blank line's column is none.
+
+// A non-blank line's parent is the nearest earlier non-blank line that's indented less.
+pub spec fn is_parent(starts: [Int?], line: Int, parent: Int?) -> Bool {
+  require 0 <= line < starts.size
+
+  match parent {
+    some(at) => 0 <= at < line
+      and is_left_of(starts[at], starts[line])
+      and every between in at + 1..line { not is_left_of(starts[between], starts[line]) }
+    none => every earlier in 0..line { not is_left_of(starts[earlier], starts[line]) }
+  }
+}
+
+pub spec fn is_left_of(one: Int?, other: Int?) -> Bool {
+  one is some(left) and other is some(right) and left < right
+}
+
+pub fn parents(starts: [Int?]) -> List<Int?> {
+  claim result.size == starts.size
+  claim every line in 0..starts.size { is_parent(starts, line, result[line]) }
+
+  var found = List<Int?>(), previous: Int? = none
+  for line, start in starts {
+    invariant found.size == line
+    invariant every done in 0..line { is_parent(starts, done, found[done]) }
+    invariant if previous is some(at) { 0 <= at < line and starts[at] is not none }
+    invariant every blank in (previous else -1) + 1..line { starts[blank] is none }
+
+    column = start else {
+      found.push(none)
+      continue
+    }
+
+    // The parent is the previous line or one of its ancestors. A line that's passed over here is
+    // never looked at again, so all of these searches together take linear time.
+    var candidate = previous
+    while candidate is some(at) and starts[at] is some(other) and other >= column {
+      invariant if candidate is some(next) { 0 <= next < line and starts[next] is not none }
+      invariant every passed in (candidate else -1) + 1..line {
+        not is_left_of(starts[passed], start)
+      }
+
+      decreases (candidate else -1) + 1
+
+      candidate = found[at]
+    }
+
+    found.push(candidate)
+    previous = line
+  }
+
+  found
+}
