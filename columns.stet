@@ -56,6 +56,25 @@ pub spec fn is_written_in(indent: [u8], style: Style, tab_width: TabWidth) -> Bo
   }
 }
 
+// Returns `indent` with `margin` columns taken off its front. What's left is kept as it was
+// written, such as spaces that align a line after its tabs, unless a tab in it would now stop
+// somewhere else.
+pub fn without_margin(indent: Str, margin: Int, tab_width: TabWidth) -> Text {
+  require 0 <= margin <= width(indent, tab_width)
+  claim column_after(result, tab_width) == column_after(indent, tab_width) - margin
+  claim if margin == 0 { result == indent }
+
+  var cut = 0, column = 0
+  while cut < indent.size and column < margin {
+    column = advance(column, indent[cut], tab_width)
+    cut += 1
+  }
+
+  rest = indent[cut..]
+  target = width(indent, tab_width) - margin
+  if width(rest, tab_width) == target { rest } else { spelled(target, :tabs, tab_width) }
+}
+
 proof fn tabs_then_spaces(indent: [u8], tabs: Int, tab_width: TabWidth) {
   require 0 <= tabs <= indent.size
   require every at, byte in indent {

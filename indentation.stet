@@ -28,3 +28,18 @@ pub fn convert(text: Str, style: Style, tab_width: TabWidth) -> Text {
 pub fn parents(text: Str, tab_width: TabWidth) -> List<Int?> {
   nesting.parents(Layout.of(text).columns(tab_width))
 }
+
+// Returns the number of columns that every non-blank line is indented by.
+pub fn margin(text: Str, tab_width: TabWidth) -> Int {
+  nesting.margin(Layout.of(text).columns(tab_width))
+}
+
+// Moves every non-blank line left by the margin, so that the least indented ones start in column 0.
+pub fn strip_margin(text: Str, tab_width: TabWidth) -> Text {
+  layout = Layout.of(text)
+  shared_columns = nesting.margin(layout.columns(tab_width))
+  layout.with_indents(layout.lines.map(line => {
+    if line.is_blank() { return "" }
+    columns.without_margin(line.indent, shared_columns, tab_width)
+  }))
+}

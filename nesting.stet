@@ -52,3 +52,14 @@ pub fn parents(starts: [Int?]) -> List<Int?> {
 
   found
 }
+
+// Returns the column of the least indented line, or 0 if all the lines are blank.
+pub fn margin(starts: [Int?]) -> Int {
+  claim every start in starts {
+    if start is some(column) { result <= column }
+  }
+
+  claim starts.has(result) or (result == 0 and every start in starts { start is none })
+
+  starts.filter_map(start => start).min() else 0
+}
