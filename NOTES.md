@@ -21,3 +21,5 @@
   indentation is what follows the mark. A mark on any other line is ordinary content.
 - Stripping a margin keeps the rest of a line's indentation as it was written, when that still has
   the right width. Otherwise the line had a tab, and it's rewritten in tabs padded with spaces.
+- A refusal names the first line at fault. If a shift would both pass the left edge and change a
+  parent, it's refused for the edge.

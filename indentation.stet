@@ -8,12 +8,24 @@ pub module
 import ./columns
 import ./layout { Layout }
 import ./nesting
+import ./shifting
 
 // The distance between tab stops, from 1 to 16,384 columns.
 pub type TabWidth = columns.TabWidth
 
 // Either `:tabs`, which pads with spaces after the last tab that fits, or `:spaces`.
 pub type Style = columns.Style
+
+// The lines that a shift moves:
+// - `:all` is the whole text.
+// - `:lines(start, end)` is the lines from `start` up to, but not including, `end`.
+pub type Block = shifting.Block
+
+// Columns to the right, or to the left if it's negative.
+pub type Distance = shifting.Distance
+
+// Why a shift was refused: `:no_such_block`, `:past_left_edge(line)` or `:changes_parent(line)`.
+pub type Refusal = shifting.Refusal
 
 // Rewrites the indentation in `style`. Every line still starts in the same column.
 pub fn convert(text: Str, style: Style, tab_width: TabWidth) -> Text {
@@ -41,5 +53,22 @@ pub fn strip_margin(text: Str, tab_width: TabWidth) -> Text {
   layout.with_indents(layout.lines.map(line => {
     if line.is_blank() { return "" }
     columns.without_margin(line.indent, shared_columns, tab_width)
+  }))
+}
+
+// Moves the block's non-blank lines by `distance` columns, and writes their indentation in `style`.
+// It's refused if a line would pass the left edge, or if any line's parent would change.
+pub fn shift(text: Str, block: Block, distance: Distance, style: Style, tab_width: TabWidth) -> Text
+    fails Refusal {
+  layout = Layout.of(text)
+  starts = layout.columns(tab_width)
+  span = shifting.span_of(block, starts) else fail Refusal.no_such_block
+  moved = shifting.shifted(starts, span, distance)
+  layout.with_indents(List.filled_by(moved.size, at => {
+    if moved[at] is some(column) and moved[at] != starts[at] {
+      columns.spelled(column, style, tab_width)
+    } else {
+      layout.lines[at].indent
+    }
   }))
 }

@@ -55,3 +55,47 @@ test "a margin that ends between tab stops leaves tabs padded with spaces" {
 test "stripping can't turn content into a byte order mark" {
   expect strip_margin("  \u{feff}  a\n  b", 4) == "  \u{feff}a\nb"
 }
+
+test "a shift moves the block's non-blank lines, and no others" {
+  expect shift("a\r\n\r\n  b\r\n", :all, 2, :spaces, 4) == "  a\r\n\r\n    b\r\n"
+  expect shift("a\n\tb\n\tc\nd\n\te", :lines(1, 3), -2, :spaces, 4) == "a\n  b\n  c\nd\n\te"
+  expect shift("\u{feff}a", :all, 1, :spaces, 4) == "\u{feff} a"
+}
+
+test "lines that move are written in the style that's asked for" {
+  expect shift("a\n  b", :all, 6, :tabs, 4) == "\t  a\n\t\tb"
+  expect shift("a\n  b", :all, 0, :tabs, 2) == "a\n  b"
+}
+
+test "a shift may reach the left edge, but not pass it" {
+  expect shift("   a\n  b\n", :all, -2, :spaces, 4) == " a\nb\n"
+  expect shift("   a\n  b\n", :all, -3, :spaces, 4) fails :past_left_edge(1)
+  expect shift("\ta", :all, Int.min_value(), :tabs, 4) fails :past_left_edge(0)
+  expect shift(" \n", :all, -9, :spaces, 4) == " \n"
+}
+
+test "a line can't leave its parent, or move under its sibling" {
+  expect shift("a\n  b", :lines(1, 2), -2, :spaces, 4) fails :changes_parent(1)
+  expect shift("a\n  b\n  c", :lines(2, 3), 2, :spaces, 4) fails :changes_parent(2)
+}
+
+test "a line outside the block can't be orphaned or adopted" {
+  expect shift("a\n  b", :lines(0, 1), 2, :spaces, 4) fails :changes_parent(1)
+  expect shift("a\n    b\n\n    c", :lines(1, 2), -2, :spaces, 4) fails :changes_parent(3)
+}
+
+test "siblings needn't stay lined up" {
+  expect shift("a\n  b\n  c", :lines(1, 2), 2, :spaces, 4) == "a\n    b\n  c"
+}
+
+test "a range of lines has to be in the text" {
+  block: Block = each(:lines(-1, 1), :lines(0, 3), :lines(1, 0), :lines(3, 3))
+  expect shift("a\n", block, 1, :spaces, 4) fails :no_such_block
+  expect shift("a\n", :lines(2, 2), 1, :spaces, 4) == "a\n"
+}
+
+test "a refusal says what's wrong" {
+  expect "{Refusal.no_such_block}" == "the block isn't in the text"
+  expect "{Refusal.past_left_edge(2)}" == "the line at index 2 would pass the left edge"
+  expect "{Refusal.changes_parent(0)}" == "the line at index 0 would change its parent"
+}
