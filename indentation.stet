@@ -19,6 +19,8 @@ pub type Style = columns.Style
 // The lines that a shift moves:
 // - `:all` is the whole text.
 // - `:lines(start, end)` is the lines from `start` up to, but not including, `end`.
+// - `:headed_by(line)` is a line and everything that's nested under it.
+// - `:body_of(line)` is everything that's nested under a line, without the line itself.
 pub type Block = shifting.Block
 
 // Columns to the right, or to the left if it's negative.

@@ -99,3 +99,23 @@ test "a refusal says what's wrong" {
   expect "{Refusal.past_left_edge(2)}" == "the line at index 2 would pass the left edge"
   expect "{Refusal.changes_parent(0)}" == "the line at index 0 would change its parent"
 }
+
+test "a line's body reaches past blank lines, up to the next line that isn't nested under it" {
+  text = "a\n  b\n    c\n\n    d\n  e\nf\n  g"
+  expect shift(text, :body_of(1), 1, :spaces, 4) == "a\n  b\n     c\n\n     d\n  e\nf\n  g"
+  expect shift(text, :body_of(0), -1, :spaces, 4) == "a\n b\n   c\n\n   d\n e\nf\n  g"
+  expect shift(text, :body_of(6), 1, :spaces, 4) == "a\n  b\n    c\n\n    d\n  e\nf\n   g"
+  expect shift(text, :headed_by(1), 1, :spaces, 4) == "a\n   b\n     c\n\n     d\n  e\nf\n  g"
+  expect shift(text, :headed_by(5), 1, :spaces, 4) fails :changes_parent(5)
+}
+
+test "nothing is nested under a blank line or a leaf" {
+  expect shift("\n  a", each(Block.headed_by(0), :body_of(0), :body_of(1)), 2, :spaces, 4)
+    == "\n  a"
+}
+
+test "a block's head has to be in the text" {
+  line = each(-1, 2, Int.max_value())
+  expect shift("a\n", :headed_by(line), 1, :spaces, 4) fails :no_such_block
+  expect shift("a\n", :body_of(line), 1, :spaces, 4) fails :no_such_block
+}

@@ -63,3 +63,23 @@ pub fn margin(starts: [Int?]) -> Int {
 
   starts.filter_map(start => start).min() else 0
 }
+
+// Returns the index of the first non-blank line after `head` that isn't nested under it, or the
+// number of lines if there is none. Nothing is nested under a blank line.
+pub fn body_end(starts: [Int?], head: Int) -> Int {
+  require 0 <= head < starts.size
+  claim head < result <= starts.size
+  claim every line in head + 1..result {
+    starts[line] is none or is_left_of(starts[head], starts[line])
+  }
+
+  claim result == starts.size
+    or (starts[result] is not none and not is_left_of(starts[head], starts[result]))
+
+  for line in head + 1..starts.size {
+    column = starts[line] else continue
+    if not (starts[head] is some(edge) and edge < column) { return line }
+  }
+
+  starts.size
+}

@@ -5,7 +5,7 @@ import ./nesting
 // Columns to the right, or to the left if it's negative. No text could hold more than 2^48 spaces.
 pub type Distance = Int where it <= 1 << 48
 
-pub type Block = all | lines(Int, Int)
+pub type Block = all | lines(Int, Int) | headed_by(Int) | body_of(Int)
 
 pub type Refusal = no_such_block | past_left_edge(Int) | changes_parent(Int)
 
@@ -29,6 +29,11 @@ pub fn span_of(block: Block, starts: [Int?]) -> Span? {
   match block {
     :all => Span { start: 0, end: starts.size }
     :lines(start, end) => if 0 <= start <= end <= starts.size { Span { start, end } } else { none }
+    :headed_by(head) | :body_of(head) => {
+      if not (0 <= head < starts.size) { return none }
+      start = if block is :body_of(_) { head + 1 } else { head }
+      Span { start, end: nesting.body_end(starts, head) }
+    }
   }
 }
 
