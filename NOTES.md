@@ -23,3 +23,4 @@
   the right width. Otherwise the line had a tab, and it's rewritten in tabs padded with spaces.
 - A refusal names the first line at fault. If a shift would both pass the left edge and change a
   parent, it's refused for the edge.
+- In a guess, a tie goes to the unit that comes first in the text.

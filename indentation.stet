@@ -6,6 +6,7 @@
 pub module
 
 import ./columns
+import ./guessing
 import ./layout { Layout }
 import ./nesting
 import ./shifting
@@ -15,6 +16,16 @@ pub type TabWidth = columns.TabWidth
 
 // Either `:tabs`, which pads with spaces after the last tab that fits, or `:spaces`.
 pub type Style = columns.Style
+
+// One level of indentation, `:tab` or `:spaces(count)`. Its `style()` and `width(tab_width)` are
+// what `shift` needs to move a block by one level.
+pub type Unit = guessing.Unit
+
+// What a text shows of its unit:
+// - `:clear(unit)` if at least three quarters of the evidence agrees, and the styles aren't mixed.
+// - `:mixed(unit)` otherwise, with the unit that has the most evidence.
+// - `:missing` if there's no evidence at all.
+pub type Guess = guessing.Guess
 
 // The lines that a shift moves:
 // - `:all` is the whole text.
@@ -28,6 +39,11 @@ pub type Distance = shifting.Distance
 
 // Why a shift was refused: `:no_such_block`, `:past_left_edge(line)` or `:changes_parent(line)`.
 pub type Refusal = shifting.Refusal
+
+// Guesses the text's indent unit, from how far its lines are indented beyond their parents.
+pub fn detect(text: Str, tab_width: TabWidth) -> Guess {
+  guessing.guess(Layout.of(text), tab_width)
+}
 
 // Rewrites the indentation in `style`. Every line still starts in the same column.
 pub fn convert(text: Str, style: Style, tab_width: TabWidth) -> Text {

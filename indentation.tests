@@ -119,3 +119,57 @@ test "a block's head has to be in the text" {
   expect shift("a\n", :headed_by(line), 1, :spaces, 4) fails :no_such_block
   expect shift("a\n", :body_of(line), 1, :spaces, 4) fails :no_such_block
 }
+
+test "a text that keeps to one unit has a clear guess" {
+  unit: Unit = each(:tab, :spaces(1), :spaces(2), :spaces(3), :spaces(4), :spaces(8))
+  margin_levels = each(0, 2)
+  level = if unit is :spaces(count) { " ".repeat(count) } else { "\t" }
+  text =
+    [0, 1, 2, 3, 1, 0, 1].map(depth => level.repeat(margin_levels + depth) + "x").join("\n \t\n")
+  expect detect(text, each(4, 8)) == :clear(unit)
+}
+
+test "evidence is missing if nothing is indented, or spaces only make a margin" {
+  expect detect(each("", "a\nb\n", "a\n    \n\t\nb", "        a\n        b"), 4) == :missing
+  expect detect("\t\ta\n\t\tb", 4) == :clear(:tab)
+}
+
+test "a clear guess takes three quarters of the lines" {
+  expect detect("a\n  b\n  c\n  d\ne\n    f", 4) == :clear(:spaces(2))
+  expect detect("a\n  b\n  c\ne\n    f", 4) == :mixed(:spaces(2))
+  expect detect("a\n" + "  b\n".repeat(74) + "c\n" + "   d\n".repeat(26), 4) == :mixed(:spaces(2))
+}
+
+test "a tie goes to the unit that comes first" {
+  expect detect("a\n    b\nc\n  d", 4) == :mixed(:spaces(4))
+  expect detect("a\n  b\nc\n\td", 4) == :mixed(:spaces(2))
+}
+
+test "one line in the other style makes the evidence mixed" {
+  expect detect("a\n" + "\tb\n".repeat(99) + "    c", 4) == :mixed(:tab)
+  expect detect("a\n" + "    b\n".repeat(99) + "\tc", 4) == :mixed(:spaces(4))
+  expect detect("    a\n\tb", 4) == :mixed(:tab)
+  expect detect("a\n  \tb", 4) == :mixed(:tab)
+}
+
+test "spaces that follow tabs are a vote, and not another style" {
+  expect detect("a\n\tb\n\tc\n\td =\n\t    e", 4) == :clear(:tab)
+  expect detect("\ta\n\t  b\n\t  c", 4) == :mixed(:spaces(2))
+}
+
+test "lines that are lined up in a comment or after a bracket aren't evidence" {
+  expect detect("/**\n * a\n */\nb\n\tc", 4) == :clear(:tab)
+  expect detect("/* a\n   b\n   c */\nd\n  e", 4) == :clear(:spaces(2))
+  expect detect("total = [a,\n         b]", 4) == :missing
+  expect detect("def f(a,\n      b):\n    c", 4) == :clear(:spaces(4))
+}
+
+test "a closed comment or a bracket that ends its line can still have a body" {
+  expect detect("/* a */ if b\n  c", 4) == :clear(:spaces(2))
+  expect detect("foo(\n    a)", 4) == :clear(:spaces(4))
+}
+
+test "a unit gives the style and the distance of a shift by one level" {
+  expect Unit.tab.style() == :tabs and Unit.tab.width(8) == 8
+  expect Unit.spaces(2).style() == :spaces and Unit.spaces(2).width(8) == 2
+}

@@ -1,0 +1,78 @@
+// Guesses a text's indent unit. Each indented line votes for a unit, and the votes are counted.
+
+import ./columns { Style, TabWidth }
+import ./layout { Layout, Line }
+import ./nesting
+
+pub type Unit = tab | spaces(Int)
+
+pub fn Unit.style(self) -> Style {
+  match self {
+    :tab => :tabs
+    :spaces(_) => :spaces
+  }
+}
+
+// Returns how many columns wide one level of indentation is.
+pub fn Unit.width(self, tab_width: TabWidth) -> Int {
+  match self {
+    :tab => tab_width
+    :spaces(count) => count
+  }
+}
+
+pub type Guess = clear(Unit) | mixed(Unit) | missing
+
+pub fn guess(layout: Layout, tab_width: TabWidth) -> Guess {
+  var votes = List<Unit>(), any_begins_with_space = false, any_has_tab = false
+  for at, parent in nesting.parents(layout.columns(tab_width)) {
+    line = layout.lines[at]
+    if line.is_blank() or line.indent.is_empty() { continue }
+
+    tabs = line.indent.count("\t")
+    if parent is some(above) {
+      head = layout.lines[above]
+      step = columns.width(line.indent, tab_width) - columns.width(head.indent, tab_width)
+      if is_alignment(head, step) { continue }
+      votes.push(if tabs > head.indent.count("\t") { :tab } else { :spaces(step) })
+    } else if tabs > 0 {
+      // A margin of spaces has no vote, since it may be any number of units wide.
+      votes.push(:tab)
+    }
+
+    if tabs > 0 { any_has_tab = true }
+    if line.indent.starts_with(" ") { any_begins_with_space = true }
+  }
+
+  verdict(votes, any_has_tab and any_begins_with_space)
+}
+
+// Says whether a line that starts `step` columns to the right of `head` is just lined up with it,
+// inside a comment or after a bracket. Counting those makes most C headers look indented by 3.
+fn is_alignment(head: Line, step: Int) -> Bool {
+  opens_comment = head.content.starts_with("/*") and not head.content.contains("*/")
+  opens_comment or (step < head.content.size and head.content[step - 1] is '(' | '[' | '{')
+}
+
+// The unit with the most votes wins, and of several that tie, the one that was seen first.
+fn verdict(votes: [Unit], mixes_styles: Bool) -> Guess {
+  claim (result is :missing) == votes.is_empty()
+  claim if result is :clear(unit) | :mixed(unit) {
+    votes.has(unit) and every other in votes { votes.count_of(other) <= votes.count_of(unit) }
+  }
+
+  claim if result is :clear(unit) | :mixed(unit) {
+    (result is :clear(_)) == (not mixes_styles and 4 * votes.count_of(unit) >= 3 * votes.size)
+  }
+
+  var counts = Map<Unit, Int>()
+  for at, vote in votes {
+    invariant every unit: Unit { (counts.get(unit) else 0) == votes[..at].count_of(unit) }
+
+    counts.increment(vote)
+  }
+
+  winner = votes.max_by(vote => counts.get(vote) else 0) else return :missing
+  is_agreed = 4 * (counts.get(winner) else 0) >= 3 * votes.size
+  if is_agreed and not mixes_styles { :clear(winner) } else { :mixed(winner) }
+}
