@@ -23,24 +23,38 @@ pub fn Unit.width(self, tab_width: TabWidth) -> Int {
 
 pub type Guess = clear(Unit) | mixed(Unit) | missing
 
+// What a vote needs to know of a line. It's worked out once, since a long line can have many
+// children.
+data Shape { column: Int, tabs: Int, content: Str, opens_comment: Bool }
+
+fn shape_of(line: Line, tab_width: TabWidth) -> Shape {
+  Shape {
+    column: columns.width(line.indent, tab_width),
+    tabs: line.indent.count("\t"),
+    content: line.content,
+    opens_comment: line.content.starts_with("/*") and not line.content.contains("*/"),
+  }
+}
+
 pub fn guess(layout: Layout, tab_width: TabWidth) -> Guess {
+  shapes = layout.lines.map(line => shape_of(line, tab_width))
   var votes = List<Unit>(), any_begins_with_space = false, any_has_tab = false
   for at, parent in nesting.parents(layout.columns(tab_width)) {
     line = layout.lines[at]
-    if line.is_blank() or line.indent.is_empty() { continue }
+    if line.is_blank() { continue }
 
-    tabs = line.indent.count("\t")
+    shape = shapes[at]
     if parent is some(above) {
-      head = layout.lines[above]
-      step = columns.width(line.indent, tab_width) - columns.width(head.indent, tab_width)
+      head = shapes[above]
+      step = shape.column - head.column
       if is_alignment(head, step) { continue }
-      votes.push(if tabs > head.indent.count("\t") { :tab } else { :spaces(step) })
-    } else if tabs > 0 {
+      votes.push(if shape.tabs > head.tabs { :tab } else { :spaces(step) })
+    } else if shape.tabs > 0 {
       // A margin of spaces has no vote, since it may be any number of units wide.
       votes.push(:tab)
     }
 
-    if tabs > 0 { any_has_tab = true }
+    if shape.tabs > 0 { any_has_tab = true }
     if line.indent.starts_with(" ") { any_begins_with_space = true }
   }
 
@@ -49,9 +63,8 @@ pub fn guess(layout: Layout, tab_width: TabWidth) -> Guess {
 
 // Says whether a line that starts `step` columns to the right of `head` is just lined up with it,
 // inside a comment or after a bracket. Counting those makes most C headers look indented by 3.
-fn is_alignment(head: Line, step: Int) -> Bool {
-  opens_comment = head.content.starts_with("/*") and not head.content.contains("*/")
-  opens_comment or (step < head.content.size and head.content[step - 1] is '(' | '[' | '{')
+fn is_alignment(head: Shape, step: Int) -> Bool {
+  head.opens_comment or (step < head.content.size and head.content[step - 1] is '(' | '[' | '{')
 }
 
 // The unit with the most votes wins, and of several that tie, the one that was seen first.

@@ -173,3 +173,17 @@ test "a unit gives the style and the distance of a shift by one level" {
   expect Unit.tab.style() == :tabs and Unit.tab.width(8) == 8
   expect Unit.spaces(2).style() == :spaces and Unit.spaces(2).width(8) == 2
 }
+
+// This would run out of time if any operation went over a line once for each of its children.
+test "a very long line can have very many children" {
+  text = "/*" + "*".repeat(2_000_000) + "\n" + "\ta\n".repeat(200_000)
+  expect detect(text, 4) == :missing
+  shifted = shift(text, :body_of(0), 4, :spaces, 4)
+  expect convert(shifted, :tabs, 8) == text
+  expect strip_margin(text, 4) == text
+}
+
+test "the widest tab works like any other" {
+  expect margin("\t\t a", 16_384) == 32_769
+  expect shift("\ta", :all, 16_385, :tabs, 16_384) == "\t\t a"
+}
