@@ -16,9 +16,22 @@ pub spec fn is_left_of(one: Int?, other: Int?) -> Bool {
   one is some(left) and other is some(right) and left < right
 }
 
+pub spec fn parent_of(starts: [Int?], line: Int) -> Int? {
+  require 0 <= line < starts.size
+  claim is_parent(starts, line, result)
+
+  starts[..line].find_last_where(start => is_left_of(start, starts[line]))
+}
+
+pub spec fn nest_alike(one: [Int?], other: [Int?]) -> Bool {
+  one.size == other.size
+    and every line in 0..one.size { parent_of(one, line) == parent_of(other, line) }
+}
+
 pub fn parents(starts: [Int?]) -> List<Int?> {
   claim result.size == starts.size
   claim every line in 0..starts.size { is_parent(starts, line, result[line]) }
+  claim every line in 0..starts.size { result[line] == parent_of(starts, line) }
 
   var found = List<Int?>(), previous: Int? = none
   for line, start in starts {

@@ -1,6 +1,6 @@
 // Decides where a shift puts each line, or why it's refused. It only looks at the lines' columns.
 
-import ./nesting
+import ./nesting { nest_alike, parent_of }
 
 // Columns to the right, or to the left if it's negative. No text could hold more than 2^48 spaces.
 pub type Distance = Int where it <= 1 << 48
@@ -37,10 +37,32 @@ pub fn span_of(block: Block, starts: [Int?]) -> Span? {
   }
 }
 
+// The columns that a shift asks for, whether or not they're allowed.
+pub spec fn moved_by(starts: [Int?], from: Int, to: Int, distance: Int) -> [Int?] {
+  range_list(0, starts.size).map(line => {
+    if from <= line < to and starts[line] is some(column) {
+      some(column + distance)
+    } else {
+      starts[line]
+    }
+  })
+}
+
+pub spec fn is_off_edge(start: Int?) -> Bool { start is some(column) and column < 0 }
+
 // Returns every line's column after the shift. A refusal names the first line that's at fault.
 pub fn shifted(starts: [Int?], span: Span, distance: Distance) -> List<Int?> fails Refusal {
+  proved require every start in starts { not is_off_edge(start) }
+  spec wanted = moved_by(starts, span.start, span.end, distance)
+  claim succeeds
+    == (nest_alike(starts, wanted) and every start in wanted { not is_off_edge(start) })
+  claim if succeeds { result == wanted }
+
   var moved = List<Int?>()
   for line, start in starts {
+    invariant moved == wanted[..line]
+    invariant every done in moved { not is_off_edge(done) }
+
     if span.has(line) and start is some(column) {
       if column + distance < 0 { fail :past_left_edge(line) }
       moved.push(column + distance)
