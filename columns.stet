@@ -6,6 +6,12 @@ pub type TabWidth = Int where 1 <= it <= 16_384
 // How indentation is written. With `tabs`, spaces pad out whatever is left after the last tab stop.
 pub type Style = tabs | spaces
 
+pub spec fn is_whitespace(byte: u8) -> Bool { byte == ' ' or byte == '\t' }
+
+pub spec fn is_indent(bytes: [u8]) -> Bool {
+  every byte in bytes { is_whitespace(byte) }
+}
+
 // The column that `indent` reaches. A tab goes to the next tab stop, and a space goes one column.
 pub spec fn column_after(indent: [u8], tab_width: TabWidth) -> Int {
   claim indent.size <= result <= indent.size * tab_width
@@ -36,7 +42,7 @@ fn advance(column: Int, byte: u8, tab_width: TabWidth) -> Int {
 pub fn spelled(column: Int, style: Style, tab_width: TabWidth) -> Text {
   require column >= 0
   claim column_after(result, tab_width) == column
-  claim is_written_in(result, style, tab_width)
+  claim is_indent(result) and is_written_in(result, style, tab_width)
 
   tabs = match style {
     :tabs => column / tab_width
@@ -62,6 +68,7 @@ pub spec fn is_written_in(indent: [u8], style: Style, tab_width: TabWidth) -> Bo
 pub fn without_margin(indent: Str, margin: Int, tab_width: TabWidth) -> Text {
   require 0 <= margin <= width(indent, tab_width)
   claim column_after(result, tab_width) == column_after(indent, tab_width) - margin
+  claim if is_indent(indent) { is_indent(result) }
   claim if margin == 0 { result == indent }
 
   var cut = 0, column = 0

@@ -1,28 +1,48 @@
 // Takes a text apart into lines, and puts it back together with other indentation. No other module
 // writes a text, so this is where everything but the indentation is kept safe.
 
-import ./columns { TabWidth }
+import ./columns { TabWidth, is_indent }
+import ./rows { Row, rows_of }
 
 const whitespace = ascii_set(" \t")
 const line_breaks = ascii_set("\r\n")
 const byte_order_mark = "\u{feff}"
 
 // The ending is LF, CR LF or CR. It's empty on the last line, and only there.
-pub data Line { indent: Str, content: Str, ending: Str }
+pub type Line { pub readonly indent: Str, pub readonly content: Str, ending: Str }
+  claim is_indent(@indent)
 
 pub fn Line.is_blank(self) -> Bool { @content.is_empty() }
 
 // The preamble is the text's byte order mark, if it has one. That has to stay in front of the first
 // line's indentation.
-pub type Layout { preamble: Str, pub readonly lines: List<Line> }
+pub type Layout { pub readonly source: Str, preamble: Str, pub readonly lines: List<Line> }
+  claim @preamble == rows.preamble_of(@source)
+  claim are_read_as(@lines, rows_of(@source))
+
+pub spec fn Line.row(self) -> Row {
+  Row { indent: @indent.bytes, content: @content.bytes, ending: @ending.bytes }
+}
+
+pub spec fn are_read_as(lines: [Line], expected: [Row]) -> Bool {
+  lines.size == expected.size and every at in 0..lines.size { lines[at].row() == expected[at] }
+}
 
 pub fn Layout.of(text: Str) -> Layout {
+  claim result.source == text
+
   start = preamble_size(text)
   var lines = List<Line>(), rest = text[start..]
   loop {
+    invariant lines.map(line => line.row()) + rows.split(rest) == rows_of(text)
+    decreases rest.size
+
     line = first_line(rest)
     lines.push(line)
-    if line.ending.is_empty() { return Layout { preamble: text[..start], lines } }
+    if line.ending.is_empty() {
+      return Layout { source: text, preamble: text[..start], lines }
+    }
+
     rest = rest[line.indent.size + line.content.size + line.ending.size..]
   }
 }
@@ -30,23 +50,38 @@ pub fn Layout.of(text: Str) -> Layout {
 // A mark that follows whitespace counts too. Otherwise, taking that whitespace away would turn the
 // first line's content into a preamble.
 fn preamble_size(text: Str) -> Int {
+  claim result == rows.preamble_size(text)
+
   var size = 0
   loop {
+    invariant 0 <= size <= text.size
+    invariant size + rows.preamble_size(text.bytes[size..]) == rows.preamble_size(text)
+    decreases text.size - size
+
     next = text.bytes.skip(size, whitespace)
+    prove next == size + rows.indent_size(text.bytes[size..])
+    prove text.bytes[next..].starts_with(byte_order_mark)
+      == rows.has_mark_at(text.bytes[size..], next - size)
     if not text.bytes[next..].starts_with(byte_order_mark) { return size }
     size = next + byte_order_mark.size
   }
 }
 
 fn first_line(text: Str) -> Line {
+  claim result.row() == rows.first_row(text)
+
   start = text.bytes.skip(0, whitespace)
   end = text.bytes.find_in(line_breaks) else text.size
   next = if text.bytes[end..].starts_with("\r\n") { end + 2 } else { min(end + 1, text.size) }
+  prove start == rows.indent_size(text) and end == rows.content_end(text)
+  prove next == rows.row_size(text)
   Line { indent: text[..start], content: text[start..end], ending: text[end..next] }
 }
 
 // Returns the column that each line starts in, or none for a blank line.
 pub fn Layout.columns(self, tab_width: TabWidth) -> List<Int?> {
+  claim result == rows.starts_of(@source, tab_width)
+
   @lines.map(line => if line.is_blank() { none } else { columns.width(line.indent, tab_width) })
 }
 
@@ -54,13 +89,28 @@ pub fn Layout.columns(self, tab_width: TabWidth) -> List<Int?> {
 // has, since emptying one between a CR and an LF would join two line endings into one.
 pub fn Layout.with_indents(self, indents: [Text]) -> Text {
   require indents.size == @lines.size
+  proved require every indent in indents { is_indent(indent) }
+  claim rows.differ_only_in_indents(@source, result)
+  claim every at, line in @lines {
+    if not line.is_blank() { rows_of(result)[at].indent == indents[at].bytes }
+  }
+
+  spec written = range_list(0, @lines.size).map(at => {
+    row = rows_of(@source)[at]
+    if row.content.size == 0 { row } else { Row { ..row, indent: indents[at].bytes } }
+  })
 
   var text: Text = @preamble
   for at, line in @lines {
+    invariant text.bytes == @preamble.bytes + rows.joined(written[..at])
+
+    prove rows.joined(written[..at + 1]) == rows.joined(written[..at]) + rows.bytes_of(written[at])
     text.add(if line.is_blank() { line.indent } else { indents[at] })
     text.add(line.content)
     text.add(line.ending)
   }
 
+  proof rows.split_is_well_formed(@source.bytes[rows.preamble_size(@source)..])
+  proof rows.reindented_reads_back(@source, written)
   text
 }
