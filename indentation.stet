@@ -5,10 +5,11 @@
 
 pub module
 
-import ./columns
+import ./columns { is_written_in }
 import ./guessing
 import ./layout { Layout }
-import ./nesting
+import ./nesting { nest_alike }
+import ./rows { differ_only_in_indents, rows_of, starts_of }
 import ./shifting
 
 // The distance between tab stops, from 1 to 16,384 columns.
@@ -47,6 +48,13 @@ pub fn detect(text: Str, tab_width: TabWidth) -> Guess {
 
 // Rewrites the indentation in `style`. Every line still starts in the same column.
 pub fn convert(text: Str, style: Style, tab_width: TabWidth) -> Text {
+  claim differ_only_in_indents(text, result)
+  claim starts_of(result, tab_width) == starts_of(text, tab_width)
+  claim nest_alike(starts_of(text, tab_width), starts_of(result, tab_width))
+  claim every row in rows_of(result) {
+    row.content.size == 0 or is_written_in(row.indent, style, tab_width)
+  }
+
   layout = Layout.of(text)
   layout.with_indents(layout.lines.map(line => {
     columns.spelled(columns.width(line.indent, tab_width), style, tab_width)
@@ -56,22 +64,48 @@ pub fn convert(text: Str, style: Style, tab_width: TabWidth) -> Text {
 // Returns each line's parent, which is the nearest earlier non-blank line that's indented less. A
 // blank line has none.
 pub fn parents(text: Str, tab_width: TabWidth) -> List<Int?> {
+  spec starts = starts_of(text, tab_width)
+  claim result.size == starts.size
+  claim every line in 0..starts.size { nesting.is_parent(starts, line, result[line]) }
+
   nesting.parents(Layout.of(text).columns(tab_width))
 }
 
 // Returns the number of columns that every non-blank line is indented by.
 pub fn margin(text: Str, tab_width: TabWidth) -> Int {
+  claim result == nesting.margin_of(starts_of(text, tab_width))
+
   nesting.margin(Layout.of(text).columns(tab_width))
 }
 
 // Moves every non-blank line left by the margin, so that the least indented ones start in column 0.
 pub fn strip_margin(text: Str, tab_width: TabWidth) -> Text {
+  spec before = starts_of(text, tab_width)
+  spec after = starts_of(result, tab_width)
+  claim differ_only_in_indents(text, result)
+  claim after == shifting.moved_by(before, 0, before.size, -nesting.margin_of(before))
+  claim nest_alike(before, after) by {
+    nesting.moving_all_keeps_parents(before, after, -nesting.margin_of(before))
+  }
+
+  claim nesting.margin_of(after) == 0
+  claim if nesting.margin_of(before) == 0 { result == text } by {
+    prove rows_of(result) == rows_of(text)
+    rows.rows_decide_text(result, text)
+  }
+
   layout = Layout.of(text)
   shared_columns = nesting.margin(layout.columns(tab_width))
   layout.with_indents(layout.lines.map(line => {
     if line.is_blank() { return "" }
     columns.without_margin(line.indent, shared_columns, tab_width)
   }))
+}
+
+pub proof fn stripping_twice_is_stripping_once(text: Str, tab_width: TabWidth) {
+  claim if strip_margin(text, tab_width) returns once {
+    if strip_margin(once, tab_width) returns twice { twice == once }
+  }
 }
 
 // Moves the block's non-blank lines by `distance` columns, and writes their indentation in `style`.

@@ -28,6 +28,18 @@ pub spec fn nest_alike(one: [Int?], other: [Int?]) -> Bool {
     and every line in 0..one.size { parent_of(one, line) == parent_of(other, line) }
 }
 
+// Moving all the lines by the same distance changes no parent.
+pub proof fn moving_all_keeps_parents(before: [Int?], after: [Int?], distance: Int) {
+  require before.size == after.size
+  require every line in 0..before.size {
+    after[line] == if before[line] is some(column) { some(column + distance) } else { none }
+  }
+
+  claim nest_alike(before, after)
+
+  prove every line in 0..before.size { is_parent(after, line, parent_of(before, line)) }
+}
+
 pub fn parents(starts: [Int?]) -> List<Int?> {
   claim result.size == starts.size
   claim every line in 0..starts.size { is_parent(starts, line, result[line]) }
@@ -66,13 +78,22 @@ pub fn parents(starts: [Int?]) -> List<Int?> {
   found
 }
 
-// Returns the column of the least indented line, or 0 if all the lines are blank.
-pub fn margin(starts: [Int?]) -> Int {
+// The column of the least indented line, or 0 if all the lines are blank.
+pub spec fn margin_of(starts: [Int?]) -> Int {
   claim every start in starts {
     if start is some(column) { result <= column }
   }
 
-  claim starts.has(result) or (result == 0 and every start in starts { start is none })
+  claim starts.has(some(result)) or (result == 0 and every start in starts { start is none })
+
+  last = starts.last() else return 0
+  earlier = starts[..starts.size - 1]
+  column = last else return margin_of(earlier)
+  if every start in earlier { start is none } { column } else { min(margin_of(earlier), column) }
+}
+
+pub fn margin(starts: [Int?]) -> Int {
+  claim result == margin_of(starts)
 
   starts.filter_map(start => start).min() else 0
 }

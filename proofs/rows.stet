@@ -146,3 +146,14 @@ pub proof fn reindented_reads_back(text: [u8], rows: [Row]) {
   preamble_reads_back(text, joined(rows))
   prove (preamble_of(text) + joined(rows))[preamble_size(text)..] == joined(rows)
 }
+
+pub proof fn rows_decide_text(one: [u8], other: [u8]) {
+  claim if preamble_of(one) == preamble_of(other) and rows_of(one) == rows_of(other) {
+    one == other
+  }
+
+  split_loses_nothing(one[preamble_size(one)..])
+  split_loses_nothing(other[preamble_size(other)..])
+  prove one == preamble_of(one) + joined(rows_of(one))
+  prove other == preamble_of(other) + joined(rows_of(other))
+}
