@@ -83,7 +83,7 @@ pub fn strip_margin(text: Str, tab_width: TabWidth) -> Text {
   spec before = starts_of(text, tab_width)
   spec after = starts_of(result, tab_width)
   claim differ_only_in_indents(text, result)
-  claim after == shifting.moved_by(before, 0, before.size, -nesting.margin_of(before))
+  claim after == shifting.moved_by(before, :all, -nesting.margin_of(before))
   claim nest_alike(before, after) by {
     nesting.moving_all_keeps_parents(before, after, -nesting.margin_of(before))
   }
@@ -112,10 +112,27 @@ pub proof fn stripping_twice_is_stripping_once(text: Str, tab_width: TabWidth) {
 // It's refused if a line would pass the left edge, or if any line's parent would change.
 pub fn shift(text: Str, block: Block, distance: Distance, style: Style, tab_width: TabWidth) -> Text
     fails Refusal {
+  spec before = starts_of(text, tab_width)
+  claim succeeds == shifting.is_allowed(before, block, distance)
+  claim if succeeds { differ_only_in_indents(text, result) }
+  claim if succeeds {
+    starts_of(result, tab_width) == shifting.moved_by(before, block, distance)
+  }
+
+  claim if succeeds { nest_alike(before, starts_of(result, tab_width)) }
+  claim if succeeds {
+    every at, row in rows_of(result) {
+      if before[at] is none or distance == 0 or not shifting.picks(block, before, at) {
+        row == rows_of(text)[at]
+      } else {
+        is_written_in(row.indent, style, tab_width)
+      }
+    }
+  }
+
   layout = Layout.of(text)
   starts = layout.columns(tab_width)
-  span = shifting.span_of(block, starts) else fail Refusal.no_such_block
-  moved = shifting.shifted(starts, span, distance)
+  moved = shifting.shifted(starts, block, distance)
   layout.with_indents(List.filled_by(moved.size, at => {
     if moved[at] is some(column) and moved[at] != starts[at] {
       columns.spelled(column, style, tab_width)

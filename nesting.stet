@@ -98,17 +98,18 @@ pub fn margin(starts: [Int?]) -> Int {
   starts.filter_map(start => start).min() else 0
 }
 
+// A line is nested under `head` until the first non-blank one that isn't indented more than `head`.
+pub spec fn is_under(starts: [Int?], head: Int, line: Int) -> Bool {
+  0 <= head < line < starts.size
+    and every at in head + 1..=line { starts[at] is none or is_left_of(starts[head], starts[at]) }
+}
+
 // Returns the index of the first non-blank line after `head` that isn't nested under it, or the
 // number of lines if there is none. Nothing is nested under a blank line.
 pub fn body_end(starts: [Int?], head: Int) -> Int {
   require 0 <= head < starts.size
   claim head < result <= starts.size
-  claim every line in head + 1..result {
-    starts[line] is none or is_left_of(starts[head], starts[line])
-  }
-
-  claim result == starts.size
-    or (starts[result] is not none and not is_left_of(starts[head], starts[result]))
+  claim every line in 0..starts.size { is_under(starts, head, line) == (head < line < result) }
 
   for line in head + 1..starts.size {
     column = starts[line] else continue

@@ -1,6 +1,6 @@
 // Decides where a shift puts each line, or why it's refused. It only looks at the lines' columns.
 
-import ./nesting { nest_alike, parent_of }
+import ./nesting { is_under, nest_alike }
 
 // Columns to the right, or to the left if it's negative. No text could hold more than 2^48 spaces.
 pub type Distance = Int where it <= 1 << 48
@@ -19,28 +19,27 @@ Refusal is Shown {
   }
 }
 
-// The lines from `start` up to, but not including, `end`.
-pub data Span { start: Int, end: Int }
-
-pub fn Span.has(self, line: Int) -> Bool { @start <= line < @end }
-
-// Returns the lines that `block` picks out, or none if it names lines that aren't there.
-pub fn span_of(block: Block, starts: [Int?]) -> Span? {
+pub spec fn is_in_text(block: Block, starts: [Int?]) -> Bool {
   match block {
-    :all => Span { start: 0, end: starts.size }
-    :lines(start, end) => if 0 <= start <= end <= starts.size { Span { start, end } } else { none }
-    :headed_by(head) | :body_of(head) => {
-      if not (0 <= head < starts.size) { return none }
-      start = if block is :body_of(_) { head + 1 } else { head }
-      Span { start, end: nesting.body_end(starts, head) }
-    }
+    :all => true
+    :lines(start, end) => 0 <= start <= end <= starts.size
+    :headed_by(head) | :body_of(head) => 0 <= head < starts.size
+  }
+}
+
+pub spec fn picks(block: Block, starts: [Int?], line: Int) -> Bool {
+  match block {
+    :all => true
+    :lines(start, end) => start <= line < end
+    :headed_by(head) => line == head or is_under(starts, head, line)
+    :body_of(head) => is_under(starts, head, line)
   }
 }
 
 // The columns that a shift asks for, whether or not they're allowed.
-pub spec fn moved_by(starts: [Int?], from: Int, to: Int, distance: Int) -> [Int?] {
+pub spec fn moved_by(starts: [Int?], block: Block, distance: Int) -> [Int?] {
   range_list(0, starts.size).map(line => {
-    if from <= line < to and starts[line] is some(column) {
+    if picks(block, starts, line) and starts[line] is some(column) {
       some(column + distance)
     } else {
       starts[line]
@@ -50,14 +49,21 @@ pub spec fn moved_by(starts: [Int?], from: Int, to: Int, distance: Int) -> [Int?
 
 pub spec fn is_off_edge(start: Int?) -> Bool { start is some(column) and column < 0 }
 
+pub spec fn is_allowed(starts: [Int?], block: Block, distance: Int) -> Bool {
+  wanted = moved_by(starts, block, distance)
+  is_in_text(block, starts)
+    and nest_alike(starts, wanted)
+    and every start in wanted { not is_off_edge(start) }
+}
+
 // Returns every line's column after the shift. A refusal names the first line that's at fault.
-pub fn shifted(starts: [Int?], span: Span, distance: Distance) -> List<Int?> fails Refusal {
+pub fn shifted(starts: [Int?], block: Block, distance: Distance) -> List<Int?> fails Refusal {
   proved require every start in starts { not is_off_edge(start) }
-  spec wanted = moved_by(starts, span.start, span.end, distance)
-  claim succeeds
-    == (nest_alike(starts, wanted) and every start in wanted { not is_off_edge(start) })
+  spec wanted = moved_by(starts, block, distance)
+  claim succeeds == is_allowed(starts, block, distance)
   claim if succeeds { result == wanted }
 
+  span = span_of(block, starts) else fail :no_such_block
   var moved = List<Int?>()
   for line, start in starts {
     invariant moved == wanted[..line]
@@ -79,4 +85,27 @@ pub fn shifted(starts: [Int?], span: Span, distance: Distance) -> List<Int?> fai
   }
 
   moved
+}
+
+// The lines from `start` up to, but not including, `end`.
+data Span { start: Int, end: Int }
+
+fn Span.has(self, line: Int) -> Bool { @start <= line < @end }
+
+// Returns the lines that `block` picks out, or none if it names lines that aren't there.
+fn span_of(block: Block, starts: [Int?]) -> Span? {
+  claim (result is not none) == is_in_text(block, starts)
+  claim if result is some(span) {
+    every line in 0..starts.size { span.has(line) == picks(block, starts, line) }
+  }
+
+  match block {
+    :all => Span { start: 0, end: starts.size }
+    :lines(start, end) => if 0 <= start <= end <= starts.size { Span { start, end } } else { none }
+    :headed_by(head) | :body_of(head) => {
+      if not (0 <= head < starts.size) { return none }
+      start = if block is :body_of(_) { head + 1 } else { head }
+      Span { start, end: nesting.body_end(starts, head) }
+    }
+  }
 }
