@@ -3,6 +3,8 @@
 // A text has at most 2^48 bytes, so with this limit every column fits in an Int.
 pub type TabWidth = Int where 1 <= it <= 16_384
 
+pub const max_column = 1 << 62
+
 // How indentation is written. With `tabs`, spaces pad out whatever is left after the last tab stop.
 pub type Style = tabs | spaces
 
@@ -23,6 +25,7 @@ pub spec fn column_after(indent: [u8], tab_width: TabWidth) -> Int {
 
 pub fn width(indent: Str, tab_width: TabWidth) -> Int {
   claim result == column_after(indent, tab_width)
+  claim result <= max_column
 
   var column = 0
   for at, byte in indent.bytes {
@@ -35,6 +38,8 @@ pub fn width(indent: Str, tab_width: TabWidth) -> Int {
 }
 
 fn advance(column: Int, byte: u8, tab_width: TabWidth) -> Int {
+  proved require 0 <= column <= max_column
+
   if byte == '\t' { column - column % tab_width + tab_width } else { column + 1 }
 }
 
@@ -66,13 +71,15 @@ pub spec fn is_written_in(indent: [u8], style: Style, tab_width: TabWidth) -> Bo
 // written, such as spaces that align a line after its tabs, unless a tab in it would now stop
 // somewhere else.
 pub fn without_margin(indent: Str, margin: Int, tab_width: TabWidth) -> Text {
-  require 0 <= margin <= width(indent, tab_width)
+  proved require is_indent(indent) and 0 <= margin <= column_after(indent, tab_width)
   claim column_after(result, tab_width) == column_after(indent, tab_width) - margin
-  claim if is_indent(indent) { is_indent(result) }
+  claim is_indent(result)
   claim if margin == 0 { result == indent }
 
   var cut = 0, column = 0
   while cut < indent.size and column < margin {
+    invariant 0 <= cut <= indent.size and column == column_after(indent.bytes[..cut], tab_width)
+
     column = advance(column, indent[cut], tab_width)
     cut += 1
   }

@@ -64,6 +64,8 @@ pub fn guess(layout: Layout, tab_width: TabWidth) -> Guess {
 // Says whether a line that starts `step` columns to the right of `head` is just lined up with it,
 // inside a comment or after a bracket. Counting those makes most C headers look indented by 3.
 fn is_alignment(head: Shape, step: Int) -> Bool {
+  proved require step > 0
+
   head.opens_comment or (step < head.content.size and head.content[step - 1] is '(' | '[' | '{')
 }
 

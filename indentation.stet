@@ -5,6 +5,8 @@
 
 pub module
 
+must only panic explicitly
+
 import ./columns { is_written_in }
 import ./guessing
 import ./layout { Layout }

@@ -50,11 +50,11 @@ pub fn Layout.of(text: Str) -> Layout {
 // A mark that follows whitespace counts too. Otherwise, taking that whitespace away would turn the
 // first line's content into a preamble.
 fn preamble_size(text: Str) -> Int {
-  claim result == rows.preamble_size(text)
+  claim result == rows.preamble_size(text) and text.is_boundary(result)
 
   var size = 0
   loop {
-    invariant 0 <= size <= text.size
+    invariant 0 <= size <= text.size and text.is_boundary(size)
     invariant size + rows.preamble_size(text.bytes[size..]) == rows.preamble_size(text)
     decreases text.size - size
 
@@ -63,6 +63,7 @@ fn preamble_size(text: Str) -> Int {
     prove text.bytes[next..].starts_with(byte_order_mark)
       == rows.has_mark_at(text.bytes[size..], next - size)
     if not text.bytes[next..].starts_with(byte_order_mark) { return size }
+    proof utf8_match(text, byte_order_mark, next)
     size = next + byte_order_mark.size
   }
 }
@@ -81,6 +82,9 @@ fn first_line(text: Str) -> Line {
 // Returns the column that each line starts in, or none for a blank line.
 pub fn Layout.columns(self, tab_width: TabWidth) -> List<Int?> {
   claim result == rows.starts_of(@source, tab_width)
+  claim every start in result {
+    if start is some(column) { 0 <= column <= columns.max_column }
+  }
 
   @lines.map(line => if line.is_blank() { none } else { columns.width(line.indent, tab_width) })
 }

@@ -1,5 +1,6 @@
 // Decides where a shift puts each line, or why it's refused. It only looks at the lines' columns.
 
+import ./columns { max_column }
 import ./nesting { is_under, nest_alike }
 
 // Columns to the right, or to the left if it's negative. No text could hold more than 2^48 spaces.
@@ -58,7 +59,10 @@ pub spec fn is_allowed(starts: [Int?], block: Block, distance: Int) -> Bool {
 
 // Returns every line's column after the shift. A refusal names the first line that's at fault.
 pub fn shifted(starts: [Int?], block: Block, distance: Distance) -> List<Int?> fails Refusal {
-  proved require every start in starts { not is_off_edge(start) }
+  proved require every start in starts {
+    if start is some(column) { 0 <= column <= max_column }
+  }
+
   spec wanted = moved_by(starts, block, distance)
   claim succeeds == is_allowed(starts, block, distance)
   claim if succeeds { result == wanted }
