@@ -28,11 +28,7 @@ pub fn width(indent: Str, tab_width: TabWidth) -> Int {
   claim result <= max_column
 
   var column = 0
-  for at, byte in indent.bytes {
-    invariant column == column_after(indent.bytes[..at], tab_width)
-
-    column = advance(column, byte, tab_width)
-  }
+  for byte in indent.bytes { column = advance(column, byte, tab_width) }
 
   column
 }
@@ -78,8 +74,6 @@ pub fn without_margin(indent: Str, margin: Int, tab_width: TabWidth) -> Text {
 
   var cut = 0, column = 0
   while cut < indent.size and column < margin {
-    invariant 0 <= cut <= indent.size and column == column_after(indent.bytes[..cut], tab_width)
-
     column = advance(column, indent[cut], tab_width)
     cut += 1
   }

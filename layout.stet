@@ -54,14 +54,11 @@ fn preamble_size(text: Str) -> Int {
 
   var size = 0
   loop {
-    invariant 0 <= size <= text.size and text.is_boundary(size)
     invariant size + rows.preamble_size(text.bytes[size..]) == rows.preamble_size(text)
     decreases text.size - size
 
     next = text.bytes.skip(size, whitespace)
     prove next == size + rows.indent_size(text.bytes[size..])
-    prove text.bytes[next..].starts_with(byte_order_mark)
-      == rows.has_mark_at(text.bytes[size..], next - size)
     if not text.bytes[next..].starts_with(byte_order_mark) { return size }
     proof utf8_match(text, byte_order_mark, next)
     size = next + byte_order_mark.size
@@ -74,8 +71,6 @@ fn first_line(text: Str) -> Line {
   start = text.bytes.skip(0, whitespace)
   end = text.bytes.find_in(line_breaks) else text.size
   next = if text.bytes[end..].starts_with("\r\n") { end + 2 } else { min(end + 1, text.size) }
-  prove start == rows.indent_size(text) and end == rows.content_end(text)
-  prove next == rows.row_size(text)
   Line { indent: text[..start], content: text[start..end], ending: text[end..next] }
 }
 
@@ -108,13 +103,11 @@ pub fn Layout.with_indents(self, indents: [Text]) -> Text {
   for at, line in @lines {
     invariant text.bytes == @preamble.bytes + rows.joined(written[..at])
 
-    prove rows.joined(written[..at + 1]) == rows.joined(written[..at]) + rows.bytes_of(written[at])
     text.add(if line.is_blank() { line.indent } else { indents[at] })
     text.add(line.content)
     text.add(line.ending)
   }
 
-  proof rows.split_is_well_formed(@source.bytes[rows.preamble_size(@source)..])
   proof rows.reindented_reads_back(@source, written)
   text
 }

@@ -36,8 +36,6 @@ pub proof fn moving_all_keeps_parents(before: [Int?], after: [Int?], distance: I
   }
 
   claim nest_alike(before, after)
-
-  prove every line in 0..before.size { is_parent(after, line, parent_of(before, line)) }
 }
 
 pub fn parents(starts: [Int?]) -> List<Int?> {
@@ -49,7 +47,6 @@ pub fn parents(starts: [Int?]) -> List<Int?> {
   for line, start in starts {
     invariant found.size == line
     invariant every done in 0..line { is_parent(starts, done, found[done]) }
-    invariant if previous is some(at) { 0 <= at < line and starts[at] is not none }
     invariant every blank in (previous else -1) + 1..line { starts[blank] is none }
 
     column = start else {

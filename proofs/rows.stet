@@ -31,23 +31,12 @@ pub spec fn is_well_formed(rows: [Row]) -> Bool {
 pub proof fn joined_starts_with(rows: [Row]) {
   require rows.size > 0
   claim joined(rows) == bytes_of(rows[0]) + joined(rows[1..])
-
-  prove rows == [rows[0]] + rows[1..]
-
-  flat_map_join([rows[0]], rows[1..], row => bytes_of(row))
-}
-
-proof fn first_row_is_row(text: [u8]) {
-  claim is_row(first_row(text))
-  claim bytes_of(first_row(text)) == text[..row_size(text)]
 }
 
 pub proof fn split_loses_nothing(text: [u8]) {
   decreases text.size
   claim joined(split(text)) == text
 
-  first_row_is_row(text)
-  joined_starts_with(split(text))
   if content_end(text) < text.size { split_loses_nothing(text[row_size(text)..]) }
 }
 
@@ -55,11 +44,9 @@ pub proof fn split_is_well_formed(text: [u8]) {
   decreases text.size
   claim is_well_formed(split(text))
 
-  first_row_is_row(text)
   if content_end(text) < text.size {
     rest = text[row_size(text)..]
     split_is_well_formed(rest)
-    prove can_precede(first_row(text), first_row(rest))
   }
 }
 
@@ -81,15 +68,11 @@ pub proof fn joined_reads_back(rows: [Row]) {
   claim split(joined(rows)) == rows
 
   joined_starts_with(rows)
-  if rows.size == 1 {
-    first_row_reads_back(rows[0], [])
-  } else {
+  if rows.size > 1 {
     rest = rows[1..]
-    prove is_well_formed(rest)
     joined_reads_back(rest)
     prove can_precede(rows[0], first_row(joined(rest)))
     first_row_reads_back(rows[0], joined(rest))
-    prove joined(rows)[row_size(joined(rows))..] == joined(rest)
   }
 }
 
@@ -101,7 +84,6 @@ pub proof fn preamble_is_whole(text: [u8]) {
   if has_mark_at(text, start) {
     rest = text[start + 3..]
     preamble_is_whole(rest)
-    prove text[preamble_size(text)..] == rest[preamble_size(rest)..]
   }
 }
 
@@ -113,11 +95,7 @@ pub proof fn preamble_reads_back(text: [u8], body: [u8]) {
   start = indent_size(text)
   if has_mark_at(text, start) {
     rest = text[start + 3..]
-    whole = preamble_of(text) + body
     preamble_reads_back(rest, body)
-    prove every at in 0..start + 3 { whole[at] == text[at] }
-    prove indent_size(whole) == start
-    prove whole[start + 3..] == preamble_of(rest) + body
   }
 }
 
@@ -135,16 +113,15 @@ pub proof fn reindented_reads_back(text: [u8], rows: [Row]) {
   body = text[preamble_size(text)..]
   split_is_well_formed(body)
   prove every at in 0..rows.size { is_row(rows_of(text)[at]) and is_row(rows[at]) }
-  prove every at in 1..rows.size {
-    can_precede(rows_of(text)[at - 1], rows_of(text)[at]) and can_precede(rows[at - 1], rows[at])
-  }
 
   joined_reads_back(rows)
   preamble_is_whole(text)
+
+  // The first line's content didn't begin with a mark, so no indentation can give it a new
+  // preamble.
   mark_is_in_content(body)
   mark_is_in_content(joined(rows))
   preamble_reads_back(text, joined(rows))
-  prove (preamble_of(text) + joined(rows))[preamble_size(text)..] == joined(rows)
 }
 
 pub proof fn rows_decide_text(one: [u8], other: [u8]) {
@@ -152,8 +129,7 @@ pub proof fn rows_decide_text(one: [u8], other: [u8]) {
     one == other
   }
 
+  // Each text is its preamble followed by its rows.
   split_loses_nothing(one[preamble_size(one)..])
   split_loses_nothing(other[preamble_size(other)..])
-  prove one == preamble_of(one) + joined(rows_of(one))
-  prove other == preamble_of(other) + joined(rows_of(other))
 }
