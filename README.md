@@ -1,4 +1,84 @@
 # indentation
 
 A Stet package that detects a text's indent unit, strips margins, shifts blocks and converts between
-tabs and spaces.
+tabs and spaces. It changes only leading whitespace, and every line keeps its *parent*, the nearest
+earlier non-blank line that's indented less.
+
+Add it to a project with `stet add PATH/TO/THIS/FOLDER text/indentation`, and then:
+
+```stet
+import text/indentation
+
+const code = "if ready:\n    start()\n    wait()\n"
+const tab_width = 4
+
+expect indentation.detect(code, tab_width) == :clear(:spaces(4))
+expect indentation.convert(code, :tabs, tab_width) == "if ready:\n\tstart()\n\twait()\n"
+expect indentation.strip_margin("    a\r\n      b\r\n", tab_width) == "a\r\n  b\r\n"
+
+// The body of line 0 can move left by two columns. By four, it would no longer be inside the `if`.
+expect indentation.shift(code, :body_of(0), -2, :spaces, tab_width) == "if ready:\n  start()\n  wait()\n"
+expect indentation.shift(code, :body_of(0), -4, :spaces, tab_width) fails :changes_parent(1)
+```
+
+[demo/main.stet](demo/main.stet) is a whole program, which fits pasted code to a file.
+
+| Call | What it returns |
+|-|-|
+| `detect(text, tab_width)` | `:clear(unit)`, `:mixed(unit)` or `:missing`. A unit is `:tab` or `:spaces(count)`. |
+| `convert(text, style, tab_width)` | The text indented with `:spaces`, or with `:tabs` padded with spaces. |
+| `strip_margin(text, tab_width)` | The text without the columns that all its non-blank lines share. |
+| `margin(text, tab_width)` | How many columns that is. |
+| `shift(text, block, distance, style, tab_width)` | The text with a block moved `distance` columns right, or left if that's negative. Lines that move are written in `style`. |
+| `parents(text, tab_width)` | Each line's parent, if it has one. |
+
+A block is `:all`, `:lines(start, end)` (without `end` itself), `:headed_by(line)` (a line and all
+that's nested under it) or `:body_of(line)` (the same, without that line). A shift fails with
+`:no_such_block`, `:past_left_edge(line)` or `:changes_parent(line)`. The line that would change
+its parent may be outside the block.
+
+## How a text is read
+- Lines and columns are counted from 0. A line ends with LF, CR LF or CR. As in an editor, a text
+  that ends with a line ending has an empty line after it.
+- Whitespace is tabs and spaces. A tab goes to the next multiple of the tab width, from 1 to 16,384.
+- A line with only whitespace is blank. No call changes it, and it doesn't affect a margin, a parent
+  or a guess.
+- A byte order mark at the start stays in front of the first line's indentation.
+
+## How the unit is guessed
+A line with a parent votes for a tab if its indentation has more tabs than its parent's, and
+otherwise for as many spaces as it's indented beyond its parent. A line with no parent votes only if
+it's indented with a tab. Lines whose parent opens a `/*` comment, or that are lined up just after a
+bracket in their parent, are ignored.
+
+The guess is `:missing` if there are no votes. It's `:clear` if one unit has at least three quarters
+of them, unless some indentation has a tab and some begins with a space. Otherwise it's `:mixed`,
+with the unit that has the most votes.
+
+## What's proved
+These hold for every text and tab width, in any call that doesn't run out of memory.
+- Converting, stripping and shifting change nothing but the indentation of non-blank lines, and
+  every line keeps its parent.
+- Converting keeps each non-blank line's column, and writes it in the style that was asked for.
+- Stripping moves every non-blank line left by the margin and leaves no margin. Stripping twice is
+  the same as stripping once.
+- A shift is refused exactly when its block isn't in the text, a line would pass the left edge or a
+  parent would change. Otherwise the block's non-blank lines move by just the distance that was
+  asked for, and the other lines stay as they were.
+- `parents` and `margin` return what their definitions say.
+- Given the votes and whether the styles are mixed, the guess follows the rule above.
+- No index is out of range, and no column overflows.
+
+## What's only tested
+- Which votes a text casts, whether it mixes styles, and how a tie is broken.
+- Which reason and line a refusal names. That's compared with a plain model, as are the calls other
+  than `detect`.
+- That stripping keeps the tabs and spaces of the indentation that's left, where they still fit.
+- Speed. Time and memory grow in step with the text and the result. By hand, each call took under
+  half a second and 500 MB on 100 MB of source code.
+
+## What's checked at run time
+A tab width outside its range, or a shift of more than 2^48 columns to the right, is a caller's
+mistake, and panics. Check a number from outside with `indentation.TabWidth.of(number)` or
+`indentation.Distance.of(number)`. A result has to fit in memory, so a program that takes distances
+from strangers should set a limit of its own.
