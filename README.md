@@ -67,7 +67,7 @@ These hold for every text and tab width, in any call that doesn't run out of mem
   asked for, and the other lines stay as they were.
 - `parents` and `margin` return what their definitions say.
 - Given the votes and whether the styles are mixed, the guess follows the rule above.
-- No index is out of range, and no column overflows.
+- Every call ends, no index is out of range, and no column overflows.
 
 ## What's only tested
 - Which votes a text casts, whether it mixes styles, and how a tie is broken.

@@ -45,11 +45,14 @@ pub type Refusal = shifting.Refusal
 
 // Guesses the text's indent unit, from how far its lines are indented beyond their parents.
 pub fn detect(text: Str, tab_width: TabWidth) -> Guess {
+  claim terminates
+
   guessing.guess(Layout.of(text), tab_width)
 }
 
 // Rewrites the indentation in `style`. Every line still starts in the same column.
 pub fn convert(text: Str, style: Style, tab_width: TabWidth) -> Text {
+  claim terminates
   claim differ_only_in_indents(text, result)
   claim starts_of(result, tab_width) == starts_of(text, tab_width)
   claim nest_alike(starts_of(text, tab_width), starts_of(result, tab_width))
@@ -67,6 +70,7 @@ pub fn convert(text: Str, style: Style, tab_width: TabWidth) -> Text {
 // blank line has none.
 pub fn parents(text: Str, tab_width: TabWidth) -> List<Int?> {
   spec starts = starts_of(text, tab_width)
+  claim terminates
   claim result.size == starts.size
   claim every line in 0..starts.size { nesting.is_parent(starts, line, result[line]) }
 
@@ -75,6 +79,7 @@ pub fn parents(text: Str, tab_width: TabWidth) -> List<Int?> {
 
 // Returns the number of columns that every non-blank line is indented by.
 pub fn margin(text: Str, tab_width: TabWidth) -> Int {
+  claim terminates
   claim result == nesting.margin_of(starts_of(text, tab_width))
 
   nesting.margin(Layout.of(text).columns(tab_width))
@@ -84,6 +89,7 @@ pub fn margin(text: Str, tab_width: TabWidth) -> Int {
 pub fn strip_margin(text: Str, tab_width: TabWidth) -> Text {
   spec before = starts_of(text, tab_width)
   spec after = starts_of(result, tab_width)
+  claim terminates
   claim differ_only_in_indents(text, result)
   claim after == shifting.moved_by(before, :all, -nesting.margin_of(before))
   claim nest_alike(before, after) by {
@@ -115,6 +121,7 @@ pub proof fn stripping_twice_is_stripping_once(text: Str, tab_width: TabWidth) {
 pub fn shift(text: Str, block: Block, distance: Distance, style: Style, tab_width: TabWidth) -> Text
     fails Refusal {
   spec before = starts_of(text, tab_width)
+  claim terminates
   claim succeeds == shifting.is_allowed(before, block, distance)
   claim if succeeds { differ_only_in_indents(text, result) }
   claim if succeeds {
