@@ -169,6 +169,32 @@ test "a closed comment or a bracket that ends its line can still have a body" {
   expect detect("foo(\n    a)", 4) == :clear(:spaces(4))
 }
 
+test "a body is evidence even if it starts just after a bracket that's been closed" {
+  expect detect("if (a) \{\n    c;\n    d;\n}\n", 4) == :clear(:spaces(4))
+  expect detect("if (a) \{\n\tc;\n}\n", each(4, 8)) == :clear(:tab)
+  expect detect("f() \{\n  echo\n}\n", 4) == :clear(:spaces(2))
+}
+
+test "such a body can make the evidence mixed, by its votes or by its style" {
+  expect detect("def f():\n  x\nif (a):\n    b\n    c\n", 4) == :mixed(:spaces(4))
+  expect detect("def f():\n    if (a):\n\tb\n", 8) == :mixed(:spaces(4))
+  expect detect("a\n" + "    b\n".repeat(99) + "if (c):\n\td\n", 4) == :mixed(:spaces(4))
+}
+
+test "nothing is lined up under a line that ends with an opening bracket" {
+  expect detect("run(function () \{ \n    go()\n})\n", 4) == :clear(:spaces(4))
+  expect detect("foo(" + each(" ", "\t", " \t ") + "\r\n    a)", 4) == :clear(:spaces(4))
+}
+
+test "a line is lined up after any bracket that's still open" {
+  expect detect("sum(f(a), b,\n    c)\n", 4) == :missing
+  expect detect("f(a, g(b,\n       c),\n  d)\n", 4) == :missing
+}
+
+test "a body that starts where its condition goes on is taken to be lined up" {
+  expect detect("if (a &&\n    b) \{\n    c;\n}\n", 4) == :missing
+}
+
 test "a unit gives the style and the distance of a shift by one level" {
   expect Unit.tab.style() == :tabs and Unit.tab.width(8) == 8
   expect Unit.spaces(2).style() == :spaces and Unit.spaces(2).width(8) == 2
