@@ -1,5 +1,6 @@
 // Guesses a text's indent unit. Each indented line votes for a unit, and the votes are counted.
 
+import ./brackets
 import ./columns { Style, TabWidth }
 import ./layout { Layout, Line }
 import ./nesting
@@ -65,6 +66,7 @@ pub fn guess(layout: Layout, tab_width: TabWidth) -> Guess {
 // inside a comment or after a bracket. Counting those makes most C headers look indented by 3.
 fn is_alignment(head: Shape, step: Int) -> Bool {
   proved require step > 0
+  claim if brackets.heads_a_block(head.content) and not head.opens_comment { not result }
 
   head.opens_comment or (step < head.content.size and head.content[step - 1] is '(' | '[' | '{')
 }
