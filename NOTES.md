@@ -15,6 +15,8 @@
 4. Converting between tabs and spaces leaves every line in the column where it started.
 5. Stripping a margin takes off all of it, so stripping again changes nothing.
 6. A guess never passes off mixed or missing evidence as a clear answer.
+7. A block's body is evidence for the guess when its heading line closes all its brackets or ends
+   with an opening one, unless that line opens a comment.
 
 ## Other rules
 - If whitespace comes before a byte order mark on the first line, it stays as it is, and the line's

@@ -48,8 +48,24 @@ its parent may be outside the block.
 ## How the unit is guessed
 A line with a parent votes for a tab if its indentation has more tabs than its parent's, and
 otherwise for as many spaces as it's indented beyond its parent. A line with no parent votes only if
-it's indented with a tab. Lines whose parent opens a `/*` comment, or that are lined up just after a
-bracket in their parent, are ignored.
+it's indented with a tab. Lines whose parent opens a `/*` comment are ignored, and so are lines that
+are *lined up*, which takes all three of these:
+- The line starts just after an opening bracket in its parent. The brackets are `(`, `[` and `{`.
+- That bracket is still open at the end of the parent's line. Any closing bracket closes the latest
+  one that's open, whatever its kind, and does nothing if none is open. Brackets in quotes and
+  comments count like any others.
+- The parent's line doesn't end with an opening bracket, leaving aside trailing tabs and spaces.
+
+The text can't always settle whether a line is lined up or nested. Here `c;` starts just after a
+bracket that's open in its parent, the first line. So it's ignored along with `b) {`, and the guess
+is `:missing`.
+
+```c
+if (a &&
+    b) {
+    c;
+}
+```
 
 The guess is `:missing` if there are no votes. It's `:clear` if one unit has at least three quarters
 of them, unless some indentation has a tab and some begins with a space. Otherwise it's `:mixed`,
@@ -66,13 +82,16 @@ These hold for every text and tab width, in any call that doesn't run out of mem
   parent would change. Otherwise the block's non-blank lines move by just the distance that was
   asked for, and the other lines stay as they were.
 - `parents` and `margin` return what their definitions say.
+- Given a line's parent and how far beyond it the line starts, the line is taken to be lined up
+  exactly when the three conditions above hold. So it never is if its parent closes all its brackets
+  or ends with an opening one.
 - Given the votes and whether the styles are mixed, the guess follows the rule above.
 - Every call ends, no index is out of range, and no column overflows.
 
 ## What's only tested
-- Which votes a text casts, whether it mixes styles, and how a tie is broken.
-- Which reason and line a refusal names. That's compared with a plain model, as are the calls other
-  than `detect`.
+- Which lines open a comment, which votes the lines that aren't ignored cast, whether they mix
+  styles, and how a tie is broken.
+- Which reason and line a refusal names. That's compared with a plain model, as is every call.
 - That stripping keeps the tabs and spaces of the indentation that's left, where they still fit.
 - Speed. Time and memory grow in step with the text and the result. By hand, each call took under
   half a second and 500 MB on 100 MB of source code.

@@ -25,8 +25,9 @@ pub fn Unit.width(self, tab_width: TabWidth) -> Int {
 pub type Guess = clear(Unit) | mixed(Unit) | missing
 
 // What a vote needs to know of a line. It's worked out once, since a long line can have many
-// children.
-data Shape { column: Int, tabs: Int, content: Str, opens_comment: Bool }
+// children. Few lines need their anchors, so those aren't found until a child asks.
+type Shape { column: Int, tabs: Int, content: Str, opens_comment: Bool, anchors: Box<List<Bool>>? }
+  claim if @anchors is some(found) { brackets.are_anchors(@content, found) }
 
 fn shape_of(line: Line, tab_width: TabWidth) -> Shape {
   Shape {
@@ -34,28 +35,29 @@ fn shape_of(line: Line, tab_width: TabWidth) -> Shape {
     tabs: line.indent.count("\t"),
     content: line.content,
     opens_comment: line.content.starts_with("/*") and not line.content.contains("*/"),
+    anchors: none,
   }
 }
 
 pub fn guess(layout: Layout, tab_width: TabWidth) -> Guess {
-  shapes = layout.lines.map(line => shape_of(line, tab_width))
+  var shapes = layout.lines.map(line => shape_of(line, tab_width))
   var votes = List<Unit>(), any_begins_with_space = false, any_has_tab = false
   for at, parent in nesting.parents(layout.columns(tab_width)) {
     line = layout.lines[at]
     if line.is_blank() { continue }
 
-    shape = shapes[at]
+    Shape { column, tabs, .. } = shapes[at]
     if parent is some(above) {
-      head = shapes[above]
-      step = shape.column - head.column
-      if is_alignment(head, step) { continue }
-      votes.push(if shape.tabs > head.tabs { :tab } else { :spaces(step) })
-    } else if shape.tabs > 0 {
+      edit head = shapes[above]
+      step = column - head.column
+      if is_alignment(edit head, step) { continue }
+      votes.push(if tabs > head.tabs { :tab } else { :spaces(step) })
+    } else if tabs > 0 {
       // A margin of spaces has no vote, since it may be any number of units wide.
       votes.push(:tab)
     }
 
-    if shape.tabs > 0 { any_has_tab = true }
+    if tabs > 0 { any_has_tab = true }
     if line.indent.starts_with(" ") { any_begins_with_space = true }
   }
 
@@ -63,12 +65,18 @@ pub fn guess(layout: Layout, tab_width: TabWidth) -> Guess {
 }
 
 // Says whether a line that starts `step` columns to the right of `head` is just lined up with it,
-// inside a comment or after a bracket. Counting those makes most C headers look indented by 3.
-fn is_alignment(head: Shape, step: Int) -> Bool {
+// inside a comment or after an open bracket. Counting those makes most C headers look indented
+// by 3.
+fn is_alignment(edit head: Shape, step: Int) -> Bool {
   proved require step > 0
   claim if brackets.heads_a_block(head.content) and not head.opens_comment { not result }
+  claim result == (head.opens_comment or brackets.is_anchor(head.content, step - 1))
 
-  head.opens_comment or (step < head.content.size and head.content[step - 1] is '(' | '[' | '{')
+  if head.opens_comment { return true }
+  if step > head.content.size or not brackets.is_opening(head.content[step - 1]) { return false }
+
+  if head.anchors is none { head.anchors = Box.of(brackets.anchors(head.content)) }
+  head.anchors is some(anchors) and anchors[step - 1]
 }
 
 // The unit with the most votes wins, and of several that tie, the one that was seen first.

@@ -191,6 +191,20 @@ test "a line is lined up after any bracket that's still open" {
   expect detect("f(a, g(b,\n       c),\n  d)\n", 4) == :missing
 }
 
+test "a closing bracket closes the latest open one, of any kind and even in quotes" {
+  expect detect(each("f(a]", "f(\")\",", "f(a // )") + "\n  b", 4) == :clear(:spaces(2))
+  expect detect(each(")(a", "f([a)", "\"(\" +") + "\n  b", 4) == :missing
+}
+
+test "only tabs and spaces are skipped at the end of a heading" {
+  expect detect("f(" + each("\u{c}", "\u{a0}", " // a") + "\n  b", 4) == :missing
+}
+
+test "a bracket's place in its line is counted in bytes" {
+  expect detect("é(a,\n   b)", 4) == :missing
+  expect detect("é(a,\n  b)", 4) == :clear(:spaces(2))
+}
+
 test "a body that starts where its condition goes on is taken to be lined up" {
   expect detect("if (a &&\n    b) \{\n    c;\n}\n", 4) == :missing
 }
@@ -207,6 +221,14 @@ test "a very long line can have very many children" {
   shifted = shift(text, :body_of(0), 4, :spaces, 4)
   expect convert(shifted, :tabs, 8) == text
   expect strip_margin(text, 4) == text
+}
+
+test "a very long line's brackets are read once, however many children follow them" {
+  children = " a\n".repeat(200_000)
+  brackets = "(".repeat(1_000_000)
+  expect detect(brackets + "a\n" + children, 4) == :missing
+  expect detect(brackets + ")".repeat(1_000_000) + "\n" + children, 4) == :clear(:spaces(1))
+  expect detect(brackets + " ".repeat(1_000_000) + "\n" + children, 4) == :clear(:spaces(1))
 }
 
 test "the widest tab works like any other" {
