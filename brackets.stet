@@ -52,13 +52,13 @@ pub fn anchors(line: [u8]) -> List<Bool> {
   }
 
   // Reading from the end, a bracket is still open if no closing one is left over to close it.
+  // For the proof, `lowest` is where the fewest brackets are open in the part that's been read.
   var unmatched = 0
   spec var lowest = line.size
   for at, byte in reverse line {
     invariant 0 <= unmatched <= line.size - at and at <= lowest <= line.size
     invariant every end in at..=line.size { depth(line[..end]) >= depth(line[..at]) - unmatched }
     invariant depth(line[..lowest]) <= max(depth(line[..at]) - unmatched, 0)
-    invariant flags.size == line.size
     invariant every place in 0..line.size {
       flags[place] == (place >= at and is_anchor(line, place))
     }
