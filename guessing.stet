@@ -71,6 +71,7 @@ fn is_alignment(edit head: Shape, step: Int) -> Bool {
   proved require step > 0
   claim if brackets.heads_a_block(head.content) and not head.opens_comment { not result }
   claim result == (head.opens_comment or brackets.is_anchor(head.content, step - 1))
+  claim identical(head, Shape { ..old head, anchors: head.anchors })
 
   if head.opens_comment { return true }
   if step > head.content.size or not brackets.is_opening(head.content[step - 1]) { return false }
