@@ -1,10 +1,9 @@
 # Notes
 
 ## Open questions
-- **Should a shift be able to nest a line under its sibling?** SPEC.md says that every operation
-  keeps every parent, so that shift is refused, though an editor's Tab key would allow it.
-- **How wide may a tab be?** SPEC.md gives no limit. Widths of 1 to 16,384 are accepted, since a
-  column then fits in an Int in even the longest text.
+- **Should a bracket's place in its line be counted in columns?** It's counted in bytes from the end
+  of the indentation. So if a tab or a character outside ASCII comes before the bracket, a line that
+  looks lined up may vote: `é(a,` with `  b)` under it is a clear 2 spaces.
 
 ## Rules that must always hold
 1. Nothing in my text changes but the whitespace at the start of its lines. Line endings stay as
@@ -23,6 +22,7 @@
   indentation is what follows the mark. A mark on any other line is ordinary content.
 - Stripping a margin keeps the rest of a line's indentation as it was written, when that still has
   the right width. Otherwise the line had a tab, and it's rewritten in tabs padded with spaces.
+- A shift that would nest a line under its sibling is refused, though an editor's Tab key allows it.
 - A refusal names the first line at fault. If a shift would both pass the left edge and change a
   parent, it's refused for the edge.
 - In a guess, a tie goes to the unit that comes first in the text.
