@@ -51,6 +51,7 @@ otherwise for as many spaces as it's indented beyond its parent. A line with no 
 it's indented with a tab. Lines whose parent opens a `/*` comment are ignored, and so are lines that
 are *lined up*, which takes all three of these:
 - The line starts just after an opening bracket in its parent. The brackets are `(`, `[` and `{`.
+  Each byte after the parent's indentation counts as one column.
 - That bracket is still open at the end of the parent's line. Any closing bracket closes the latest
   one that's open, whatever its kind, and does nothing if none is open. Brackets in quotes and
   comments count like any others.
