@@ -82,6 +82,8 @@ These hold for every text and tab width, in any call that doesn't run out of mem
 - A shift is refused exactly when its block isn't in the text, a line would pass the left edge or a
   parent would change. Otherwise the block's non-blank lines move by just the distance that was
   asked for, and the other lines stay as they were.
+- A refusal gives the first of those three reasons that applies, and the first line that it's true
+  of.
 - `parents` and `margin` return what their definitions say.
 - Given a line's parent and how far beyond it the line starts, the line is taken to be lined up
   exactly when the three conditions above hold. So it never is if its parent closes all its brackets
@@ -92,7 +94,6 @@ These hold for every text and tab width, in any call that doesn't run out of mem
 ## What's only tested
 - Which lines open a comment, which votes the lines that aren't ignored cast, whether they mix
   styles, and how a tie is broken.
-- Which reason and line a refusal names. That's compared with a plain model, as is every call.
 - That stripping keeps the tabs and spaces of the indentation that's left, where they still fit.
 - Speed. Time and memory grow in step with the text and the result. By hand, each call took under
   half a second and 500 MB on 100 MB of source code.

@@ -123,6 +123,7 @@ pub fn shift(text: Str, block: Block, distance: Distance, style: Style, tab_widt
   spec before = starts_of(text, tab_width)
   claim terminates
   claim succeeds == shifting.is_allowed(before, block, distance)
+  claim if fails refusal { shifting.is_reason(refusal, before, block, distance) }
   claim if succeeds { differ_only_in_indents(text, result) }
   claim if succeeds {
     starts_of(result, tab_width) == shifting.moved_by(before, block, distance)

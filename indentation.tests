@@ -84,6 +84,15 @@ test "a line outside the block can't be orphaned or adopted" {
   expect shift("a\n    b\n\n    c", :lines(1, 2), -2, :spaces, 4) fails :changes_parent(3)
 }
 
+test "a refusal names the first line at fault, and the edge comes before a parent" {
+  expect shift("  a\n b\nc", :all, -2, :spaces, 4) fails :past_left_edge(1)
+  expect shift("a\n  b\n  c", :body_of(0), -2, :spaces, 4) fails :changes_parent(1)
+
+  // Line 1 would leave its parent, and line 2 would pass the edge.
+  expect shift("a\n  b\n c", :body_of(0), -2, :spaces, 4) fails :past_left_edge(2)
+  expect shift("a\n  b\n c", :lines(1, 4), -2, :spaces, 4) fails :no_such_block
+}
+
 test "siblings needn't stay lined up" {
   expect shift("a\n  b\n  c", :lines(1, 2), 2, :spaces, 4) == "a\n    b\n  c"
 }

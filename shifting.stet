@@ -1,7 +1,7 @@
 // Decides where a shift puts each line, or why it's refused. It only looks at the lines' columns.
 
 import ./columns { max_column }
-import ./nesting { is_under, nest_alike }
+import ./nesting { is_under, nest_alike, parent_of }
 
 // Columns to the right, or to the left if it's negative. No text could hold more than 2^48 spaces.
 pub type Distance = Int where it <= 1 << 48
@@ -57,6 +57,24 @@ pub spec fn is_allowed(starts: [Int?], block: Block, distance: Int) -> Bool {
     and every start in wanted { not is_off_edge(start) }
 }
 
+// A refusal names the first line at fault, and it's only for a parent if no line passes the edge.
+// So just one refusal fits a shift that isn't allowed.
+pub spec fn is_reason(refusal: Refusal, starts: [Int?], block: Block, distance: Int) -> Bool {
+  wanted = moved_by(starts, block, distance)
+  match refusal {
+    :no_such_block => not is_in_text(block, starts)
+    :past_left_edge(line) => is_in_text(block, starts)
+      and 0 <= line < starts.size
+      and is_off_edge(wanted[line])
+      and every earlier in 0..line { not is_off_edge(wanted[earlier]) }
+    :changes_parent(line) => is_in_text(block, starts)
+      and (every start in wanted { not is_off_edge(start) })
+      and 0 <= line < starts.size
+      and parent_of(wanted, line) != parent_of(starts, line)
+      and every earlier in 0..line { parent_of(wanted, earlier) == parent_of(starts, earlier) }
+  }
+}
+
 // Returns every line's column after the shift. A refusal names the first line that's at fault.
 pub fn shifted(starts: [Int?], block: Block, distance: Distance) -> List<Int?> fails Refusal {
   proved require every start in starts {
@@ -66,6 +84,7 @@ pub fn shifted(starts: [Int?], block: Block, distance: Distance) -> List<Int?> f
   spec wanted = moved_by(starts, block, distance)
   claim succeeds == is_allowed(starts, block, distance)
   claim if succeeds { result == wanted }
+  claim if fails refusal { is_reason(refusal, starts, block, distance) }
 
   span = span_of(block, starts) else fail :no_such_block
   var moved = List<Int?>()
