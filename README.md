@@ -79,6 +79,9 @@ These hold for every text and tab width, in any call that doesn't run out of mem
 - Converting keeps each non-blank line's column, and writes it in the style that was asked for.
 - Stripping moves every non-blank line left by the margin and leaves no margin. Stripping twice is
   the same as stripping once.
+- Stripping keeps the rest of a line's indentation as it was written, if the margin can be cut off
+  its front and leave the right width. That's always so if the indentation has no tab, or the margin
+  ends at a tab stop. Otherwise it's rewritten in tabs padded with spaces.
 - A shift is refused exactly when its block isn't in the text, a line would pass the left edge or a
   parent would change. Otherwise the block's non-blank lines move by just the distance that was
   asked for, and the other lines stay as they were.
@@ -94,7 +97,6 @@ These hold for every text and tab width, in any call that doesn't run out of mem
 ## What's only tested
 - Which lines open a comment, which votes the lines that aren't ignored cast, whether they mix
   styles, and how a tie is broken.
-- That stripping keeps the tabs and spaces of the indentation that's left, where they still fit.
 - Speed. Time and memory grow in step with the text and the result. By hand, each call took under
   half a second and 500 MB on 100 MB of source code.
 

@@ -1,5 +1,7 @@
 // Converts between a run of tabs and spaces and the column that it reaches.
 
+part proofs/columns
+
 // A text has at most 2^48 bytes, so with this limit every column fits in an Int.
 pub type TabWidth = Int where 1 <= it <= 16_384
 
@@ -63,6 +65,23 @@ pub spec fn is_written_in(indent: [u8], style: Style, tab_width: TabWidth) -> Bo
   }
 }
 
+// Holds if the first `cut` bytes of `indent` are just the margin, and the others have the right
+// width without them.
+pub spec fn is_clean_cut(indent: [u8], cut: Int, margin: Int, tab_width: TabWidth) -> Bool {
+  0 <= cut <= indent.size
+    and column_after(indent[..cut], tab_width) == margin
+    and column_after(indent[cut..], tab_width) == column_after(indent, tab_width) - margin
+}
+
+// What's `left` of `indent` without the margin is as it was written, if there's a clean cut.
+// Otherwise it's rewritten in tabs.
+pub spec fn is_left_from(left: [u8], indent: [u8], margin: Int, tab_width: TabWidth) -> Bool {
+  opaque
+
+  cut = range_list(0, indent.size + 1).find_where(at => is_clean_cut(indent, at, margin, tab_width))
+  if cut is some(at) { left == indent[at..] } else { is_written_in(left, :tabs, tab_width) }
+}
+
 // Returns `indent` with `margin` columns taken off its front. What's left is kept as it was
 // written, such as spaces that align a line after its tabs, unless a tab in it would now stop
 // somewhere else.
@@ -71,28 +90,33 @@ pub fn without_margin(indent: Str, margin: Int, tab_width: TabWidth) -> Text {
   claim column_after(result, tab_width) == column_after(indent, tab_width) - margin
   claim is_indent(result)
   claim if margin == 0 { result == indent }
+  claim is_left_from(result, indent, margin, tab_width)
+  claim if margin % tab_width == 0 or not indent.has('\t') { indent.ends_with(result) }
 
   var cut = 0, column = 0
   while cut < indent.size and column < margin {
+    invariant 0 <= cut <= indent.size and column == column_after(indent.bytes[..cut], tab_width)
+    invariant every earlier in 0..cut { column_after(indent.bytes[..earlier], tab_width) < margin }
+    invariant column <= margin
+      or (column % tab_width == 0 and margin % tab_width != 0 and indent.has('\t'))
+
     column = advance(column, indent[cut], tab_width)
     cut += 1
+  }
+
+  prove every later in cut + 1..=indent.size {
+    column_after(indent.bytes[..later], tab_width) > margin
+  } by {
+    columns_rise(indent.bytes[..later], cut, tab_width)
+  }
+
+  prove if column % tab_width == 0 or not indent.has('\t') {
+    column_after(indent, tab_width) == column + column_after(indent.bytes[cut..], tab_width)
+  } by {
+    widths_add_up(indent, cut, tab_width)
   }
 
   rest = indent[cut..]
   target = width(indent, tab_width) - margin
   if width(rest, tab_width) == target { rest } else { spelled(target, :tabs, tab_width) }
-}
-
-proof fn tabs_then_spaces(indent: [u8], tabs: Int, tab_width: TabWidth) {
-  require 0 <= tabs <= indent.size
-  require every at, byte in indent {
-    byte == if at < tabs { '\t' } else { ' ' }
-  }
-
-  decreases indent.size
-  claim column_after(indent, tab_width) == tabs * tab_width + indent.size - tabs
-
-  if indent.size > 0 {
-    tabs_then_spaces(indent[..indent.size - 1], min(tabs, indent.size - 1), tab_width)
-  }
 }

@@ -102,6 +102,23 @@ pub fn strip_margin(text: Str, tab_width: TabWidth) -> Text {
     rows.rows_decide_text(result, text)
   }
 
+  claim every at, row in rows_of(text) {
+    row.content.size == 0
+      or columns.is_left_from(
+        rows_of(result)[at].indent,
+        row.indent,
+        nesting.margin_of(before),
+        tab_width,
+      )
+  }
+
+  // Indentation is only ever rewritten if it has a tab, and the margin ends between tab stops.
+  claim every at, row in rows_of(text) {
+    if nesting.margin_of(before) % tab_width == 0 or not row.indent.has('\t') {
+      row.indent.ends_with(rows_of(result)[at].indent)
+    }
+  }
+
   layout = Layout.of(text)
   shared_columns = nesting.margin(layout.columns(tab_width))
   layout.with_indents(layout.lines.map(line => {

@@ -52,6 +52,10 @@ test "a margin that ends between tab stops leaves tabs padded with spaces" {
   expect strip_margin("  a\n  \tb\n     c", 4) == "a\n  b\n   c"
 }
 
+test "a margin that ends between tab stops rewrites only the lines that need it" {
+  expect strip_margin("  a\n          b\n  \t      c", 4) == "a\n        b\n\t\tc"
+}
+
 test "stripping can't turn content into a byte order mark" {
   expect strip_margin("  \u{feff}  a\n  b", 4) == "  \u{feff}a\nb"
 }

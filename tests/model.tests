@@ -1,5 +1,5 @@
-// Compares the package with a plain model that's written from SPEC.md, and shares no code with it.
-// Each text is built from rows, so the model knows what its lines are without having to parse it.
+// Compares the package with a plain model that's written from SPEC.md and NOTES.md, and shares no
+// code with it. Each text is built from rows, so the model knows its lines without parsing it.
 
 import indentation { Block, Refusal, Style }
 import sim
@@ -67,6 +67,17 @@ fn moved_to(row: Row, column: Int, style: Style, tab_width: Int) -> Row {
     ..row,
     indent: if style is :tabs { spaces.replace(" ".repeat(tab_width), "\t") } else { spaces },
   }
+}
+
+// Takes the margin off a byte at a time, and rewrites the line only if that misses its column.
+fn without_margin(row: Row, margin: Int, tab_width: Int) -> Row {
+  if row.content == "" { return row }
+  var taken = Row { ..row, indent: "" }
+  while column_of(taken, tab_width) < margin { taken.indent = row.indent[..taken.indent.size + 1] }
+
+  left = Row { ..row, indent: row.indent[taken.indent.size..] }
+  column = column_of(row, tab_width) - margin
+  if column_of(left, tab_width) == column { left } else { moved_to(row, column, :tabs, tab_width) }
 }
 
 fn parent_of(rows: [Row], line: Int, tab_width: Int) -> Int? {
@@ -139,8 +150,9 @@ test "stripping agrees with the model" (
   margin = rows.filter(row => row.content != "").map(row => column_of(row, tab_width)).min() else 0
   expect indentation.margin(text_of(rows), tab_width) == margin
 
-  // SPEC.md doesn't say how what's left is written, so it's compared in spaces.
   stripped = indentation.strip_margin(text_of(rows), tab_width)
+  expect stripped == text_of(rows.map(row => without_margin(row, margin, tab_width)))
+
   expected = rows.map(row => moved_to(row, column_of(row, tab_width) - margin, :spaces, tab_width))
   expect indentation.convert(stripped, :spaces, tab_width) == text_of(expected)
   expect indentation.parents(stripped, tab_width) == parents_of(rows, tab_width)
