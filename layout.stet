@@ -90,8 +90,8 @@ pub fn Layout.with_indents(self, indents: [Text]) -> Text {
   require indents.size == @lines.size
   proved require every indent in indents { is_indent(indent) }
   claim rows.differ_only_in_indents(@source, result)
-  claim every at, line in @lines {
-    if not line.is_blank() { rows_of(result)[at].indent == indents[at].bytes }
+  claim every at, row in rows_of(@source) {
+    if row.content.size > 0 { rows_of(result)[at].indent == indents[at].bytes }
   }
 
   spec written = range_list(0, @lines.size).map(at => {
