@@ -91,12 +91,13 @@ These hold for every text and tab width, in any call that doesn't run out of mem
 - Given a line's parent and how far beyond it the line starts, the line is taken to be lined up
   exactly when the three conditions above hold. So it never is if its parent closes all its brackets
   or ends with an opening one.
-- Given the votes and whether the styles are mixed, the guess follows the rule above.
+- Given the votes and whether the styles are mixed, the guess follows the rule above, and a tie goes
+  to the unit that comes first.
 - Every call ends, no index is out of range, and no column overflows.
 
 ## What's only tested
-- Which lines open a comment, which votes the lines that aren't ignored cast, whether they mix
-  styles, and how a tie is broken.
+- Which lines open a comment, which votes the lines that aren't ignored cast, and whether they mix
+  styles.
 - Speed. Time and memory grow in step with the text and the result. By hand, each call took under
   half a second and 500 MB on 100 MB of source code.
 

@@ -81,15 +81,22 @@ fn is_alignment(edit head: Shape, step: Int) -> Bool {
 }
 
 // The unit with the most votes wins, and of several that tie, the one that was seen first.
-fn verdict(votes: [Unit], mixes_styles: Bool) -> Guess {
-  claim (result is :missing) == votes.is_empty()
-  claim if result is :clear(unit) | :mixed(unit) {
-    votes.has(unit) and every other in votes { votes.count_of(other) <= votes.count_of(unit) }
-  }
+pub spec fn is_winner(unit: Unit, votes: [Unit]) -> Bool {
+  first = votes.find(unit) else return false
+  (every other in votes { votes.count_of(other) <= votes.count_of(unit) })
+    and every earlier in votes[..first] { votes.count_of(earlier) < votes.count_of(unit) }
+}
 
-  claim if result is :clear(unit) | :mixed(unit) {
-    (result is :clear(_)) == (not mixes_styles and 4 * votes.count_of(unit) >= 3 * votes.size)
+pub spec fn is_verdict(answer: Guess, votes: [Unit], mixes_styles: Bool) -> Bool {
+  match answer {
+    :missing => votes.size == 0
+    :clear(unit) | :mixed(unit) => is_winner(unit, votes)
+      and (answer is :clear(_)) == (not mixes_styles and 4 * votes.count_of(unit) >= 3 * votes.size)
   }
+}
+
+fn verdict(votes: [Unit], mixes_styles: Bool) -> Guess {
+  claim is_verdict(result, votes, mixes_styles)
 
   var counts = Map<Unit, Int>()
   for at, vote in votes {

@@ -156,6 +156,9 @@ test "a clear guess takes three quarters of the lines" {
 test "a tie goes to the unit that comes first" {
   expect detect("a\n    b\nc\n  d", 4) == :mixed(:spaces(4))
   expect detect("a\n  b\nc\n\td", 4) == :mixed(:spaces(2))
+
+  // The unit that comes first wins, even if another gets to its total sooner.
+  expect detect("a\n b\nc\n   d\ne\n  f\n  g\nh\n   i", 4) == :mixed(:spaces(3))
 }
 
 test "one line in the other style makes the evidence mixed" {
