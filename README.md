@@ -88,16 +88,11 @@ These hold for every text and tab width, in any call that doesn't run out of mem
 - A refusal gives the first of those three reasons that applies, and the first line that it's true
   of.
 - `parents` and `margin` return what their definitions say.
-- Given a line's parent and how far beyond it the line starts, the line is taken to be lined up
-  exactly when the three conditions above hold. So it never is if its parent closes all its brackets
-  or ends with an opening one.
-- Given the votes and whether the styles are mixed, the guess follows the rule above, and a tie goes
-  to the unit that comes first.
+- `detect` follows the rule above from the text to the guess: which lines are ignored, how the
+  others vote, whether they mix styles, and which unit wins. A tie goes to the one that comes first.
 - Every call ends, no index is out of range, and no column overflows.
 
 ## What's only tested
-- Which lines open a comment, which votes the lines that aren't ignored cast, and whether they mix
-  styles.
 - Speed. Time and memory grow in step with the text and the result. By hand, each call took under
   half a second and 500 MB on 100 MB of source code.
 

@@ -2,8 +2,10 @@
 
 import ./brackets
 import ./columns { Style, TabWidth }
+import ./evidence { is_evidence, tabs_in, vote_of }
 import ./layout { Layout, Line }
 import ./nesting
+import ./rows { Row, rows_of }
 
 pub type Unit = tab | spaces(Int)
 
@@ -29,7 +31,16 @@ pub type Guess = clear(Unit) | mixed(Unit) | missing
 type Shape { column: Int, tabs: Int, content: Str, opens_comment: Bool, anchors: Box<List<Bool>>? }
   claim if @anchors is some(found) { brackets.are_anchors(@content, found) }
 
+spec fn Shape.describes(self, row: Row, tab_width: TabWidth) -> Bool {
+  @column == columns.column_after(row.indent, tab_width)
+    and @tabs == tabs_in(row)
+    and @content.bytes == row.content
+    and @opens_comment == evidence.opens_comment(row.content)
+}
+
 fn shape_of(line: Line, tab_width: TabWidth) -> Shape {
+  claim result.describes(line.row(), tab_width) by { one_byte_is_counted(line.indent, '\t') }
+
   Shape {
     column: columns.width(line.indent, tab_width),
     tabs: line.indent.count("\t"),
@@ -40,9 +51,27 @@ fn shape_of(line: Line, tab_width: TabWidth) -> Shape {
 }
 
 pub fn guess(layout: Layout, tab_width: TabWidth) -> Guess {
+  spec text = layout.source
+  claim is_verdict(
+    result,
+    evidence.votes_of(text, tab_width),
+    evidence.mixes_styles(text, tab_width),
+  )
+
   var shapes = layout.lines.map(line => shape_of(line, tab_width))
   var votes = List<Unit>(), any_begins_with_space = false, any_has_tab = false
   for at, parent in nesting.parents(layout.columns(tab_width)) {
+    invariant shapes.size == rows_of(text).size
+    invariant every i, shape in shapes { shape.describes(rows_of(text)[i], tab_width) }
+    invariant votes == range_list(0, at).filter_map(done => vote_of(text, done, tab_width))
+    invariant any_has_tab == any done in 0..at {
+      is_evidence(text, done, tab_width) and tabs_in(rows_of(text)[done]) > 0
+    }
+
+    invariant any_begins_with_space == any done in 0..at {
+      is_evidence(text, done, tab_width) and rows_of(text)[done].indent.starts_with(" ")
+    }
+
     line = layout.lines[at]
     if line.is_blank() { continue }
 
@@ -108,4 +137,11 @@ fn verdict(votes: [Unit], mixes_styles: Bool) -> Guess {
   winner = votes.max_by(vote => counts.get(vote) else 0) else return :missing
   is_agreed = 4 * (counts.get(winner) else 0) >= 3 * votes.size
   if is_agreed and not mixes_styles { :clear(winner) } else { :mixed(winner) }
+}
+
+proof fn one_byte_is_counted(bytes: [u8], byte: u8) {
+  decreases bytes.size
+  claim bytes.count_occurrences([byte]) == bytes.count_of(byte)
+
+  if bytes.find_bytes([byte]) is some(at) { one_byte_is_counted(bytes[at + 1..], byte) }
 }

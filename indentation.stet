@@ -8,6 +8,7 @@ pub module
 must only panic explicitly
 
 import ./columns { is_written_in }
+import ./evidence
 import ./guessing
 import ./layout { Layout }
 import ./nesting { nest_alike }
@@ -46,6 +47,11 @@ pub type Refusal = shifting.Refusal
 // Guesses the text's indent unit, from how far its lines are indented beyond their parents.
 pub fn detect(text: Str, tab_width: TabWidth) -> Guess {
   claim terminates
+  claim guessing.is_verdict(
+    result,
+    evidence.votes_of(text, tab_width),
+    evidence.mixes_styles(text, tab_width),
+  )
 
   guessing.guess(Layout.of(text), tab_width)
 }

@@ -43,6 +43,7 @@ pub spec fn first_row(text: [u8]) -> Row {
 pub spec fn split(text: [u8]) -> [Row] {
   decreases text.size
   claim result.size > 0 and result[0] == first_row(text)
+  claim every row in result { row.indent.size <= text.size }
 
   if content_end(text) == text.size { return [first_row(text)] }
   [first_row(text)] + split(text[row_size(text)..])
