@@ -90,6 +90,13 @@ These hold for every text and tab width, in any call that doesn't run out of mem
 - `parents` and `margin` return what their definitions say.
 - `detect` follows the rule above from the text to the guess: which lines are ignored, how the
   others vote, whether they mix styles, and which unit wins. A tie goes to the one that comes first.
+- Call a line a *body* if its parent closes all its brackets or ends with an opening one, and doesn't
+  open a comment. A body always votes. If one body's indentation has a tab and another's begins with
+  a space, the guess is `:mixed`.
+- A guess never names a unit that the text doesn't show. It's a tab only if a non-blank line is
+  indented with one, and some spaces only if a line is just that many columns beyond its parent.
+- A text that has a body gets a `:clear` guess if it's indented only with tabs, or only with spaces
+  and always by the same step.
 - Every call ends, no index is out of range, and no column overflows.
 
 ## What's only tested

@@ -1,7 +1,9 @@
 // Says what a text shows of its unit, in the terms that claims use. None of this is ever run.
 
+part proofs/evidence
+
 import ./brackets { is_anchor }
-import ./columns { TabWidth, column_after }
+import ./columns { TabWidth, column_after, max_column }
 import ./guessing { Unit }
 import ./nesting { parent_of }
 import ./rows { Row, rows_of, starts_of }
@@ -20,6 +22,9 @@ pub spec fn step_from(head: Row, row: Row, tab_width: TabWidth) -> Int {
 // The row of the line's parent, if it has one.
 pub spec fn head_of(text: Str, line: Int, tab_width: TabWidth) -> Row? {
   require 0 <= line < rows_of(text).size
+  claim if result is some(head) {
+    rows_of(text)[line].content.size > 0 and step_from(head, rows_of(text)[line], tab_width) > 0
+  }
 
   at = parent_of(starts_of(text, tab_width), line) else return none
   rows_of(text)[at]
@@ -40,7 +45,8 @@ pub spec fn vote_of(text: Str, line: Int, tab_width: TabWidth) -> Unit? {
     some(head) => if tabs_in(row) > tabs_in(head) {
       :tab
     } else {
-      :spaces(step_from(head, row, tab_width))
+      // Only a proof's texts are long enough to pass this limit, which makes the step fit a Unit.
+      :spaces(min(step_from(head, row, tab_width), max_column))
     }
     none => if tabs_in(row) > 0 { :tab } else { none }
   }

@@ -39,7 +39,9 @@ spec fn Shape.describes(self, row: Row, tab_width: TabWidth) -> Bool {
 }
 
 fn shape_of(line: Line, tab_width: TabWidth) -> Shape {
-  claim result.describes(line.row(), tab_width) by { one_byte_is_counted(line.indent, '\t') }
+  claim result.describes(line.row(), tab_width) by {
+    evidence.one_byte_is_counted(line.indent, '\t')
+  }
 
   Shape {
     column: columns.width(line.indent, tab_width),
@@ -137,11 +139,4 @@ fn verdict(votes: [Unit], mixes_styles: Bool) -> Guess {
   winner = votes.max_by(vote => counts.get(vote) else 0) else return :missing
   is_agreed = 4 * (counts.get(winner) else 0) >= 3 * votes.size
   if is_agreed and not mixes_styles { :clear(winner) } else { :mixed(winner) }
-}
-
-proof fn one_byte_is_counted(bytes: [u8], byte: u8) {
-  decreases bytes.size
-  claim bytes.count_occurrences([byte]) == bytes.count_of(byte)
-
-  if bytes.find_bytes([byte]) is some(at) { one_byte_is_counted(bytes[at + 1..], byte) }
 }

@@ -1,0 +1,101 @@
+// What a caller can count on, whatever the details of the rules. The claims in indentation.stet
+// restate those rules, so they'd share a mistake in one. These are about the harm that it would do.
+
+import ./brackets { heads_a_block }
+import ./columns
+import ./evidence { head_of, opens_comment, step_from, vote_of, votes_of }
+import ./indentation { TabWidth, detect }
+import ./rows { rows_of }
+
+// A line in the body of a block, by rule 7 in NOTES.md.
+spec fn is_body(text: Str, line: Int, tab_width: TabWidth) -> Bool {
+  0 <= line < rows_of(text).size
+    and head_of(text, line, tab_width) is some(head)
+    and heads_a_block(head.content)
+    and not opens_comment(head.content)
+}
+
+pub proof fn a_body_is_never_ignored(text: Str, line: Int, tab_width: TabWidth) {
+  require is_body(text, line, tab_width)
+  claim vote_of(text, line, tab_width) is not none
+  claim detect(text, tab_width) is not :missing
+
+  evidence.vote_is_counted(text, line, tab_width)
+}
+
+pub proof fn bodies_in_both_styles_are_mixed(text: Str, one: Int, other: Int, tab_width: TabWidth) {
+  require is_body(text, one, tab_width) and rows_of(text)[one].indent.has('\t')
+  require is_body(text, other, tab_width) and rows_of(text)[other].indent.starts_with(" ")
+  claim detect(text, tab_width) is :mixed(_)
+
+  a_body_is_never_ignored(text, one, tab_width)
+  a_body_is_never_ignored(text, other, tab_width)
+  evidence.tabs_are_counted(rows_of(text)[one])
+  prove evidence.mixes_styles(text, tab_width)
+}
+
+pub proof fn a_unit_is_never_made_up(text: Str, tab_width: TabWidth) {
+  claim if detect(text, tab_width) is :clear(:tab) | :mixed(:tab) {
+    any row in rows_of(text) { row.content.size > 0 and row.indent.has('\t') }
+  }
+
+  claim if detect(text, tab_width) is :clear(:spaces(count)) | :mixed(:spaces(count)) {
+    count > 0 and any line, row in rows_of(text) {
+      head_of(text, line, tab_width) is some(head) and step_from(head, row, tab_width) == count
+    }
+  }
+
+  if detect(text, tab_width) is :clear(unit) | :mixed(unit) {
+    voter = evidence.voter_for(text, unit, tab_width)
+    evidence.tabs_are_counted(rows_of(text)[voter])
+  }
+}
+
+pub proof fn steady_spaces_are_clear(text: Str, body: Int, count: Int, tab_width: TabWidth) {
+  require is_body(text, body, tab_width)
+  require every row in rows_of(text) { row.content.size == 0 or not row.indent.has('\t') }
+  require every line, row in rows_of(text) {
+    if head_of(text, line, tab_width) is some(head) { step_from(head, row, tab_width) == count }
+  }
+
+  claim detect(text, tab_width) == :clear(:spaces(count))
+
+  a_body_is_never_ignored(text, body, tab_width)
+  prove every row in rows_of(text) { row.content.size == 0 or evidence.tabs_in(row) == 0 } by {
+    evidence.tabs_are_counted(row)
+  }
+
+  prove every vote in votes_of(text, tab_width) { vote == :spaces(count) } by {
+    voter = evidence.voter_for(text, vote, tab_width)
+    prove vote_of(text, voter, tab_width) == some(vote)
+  }
+
+  prove not evidence.mixes_styles(text, tab_width)
+  prove votes_of(text, tab_width).count_of(:spaces(count)) == votes_of(text, tab_width).size
+}
+
+pub proof fn only_tabs_are_clear(text: Str, body: Int, tab_width: TabWidth) {
+  require is_body(text, body, tab_width)
+  require every row in rows_of(text) { row.content.size == 0 or not row.indent.has(' ') }
+  claim detect(text, tab_width) == :clear(:tab)
+
+  a_body_is_never_ignored(text, body, tab_width)
+  rows.split_is_well_formed(text.bytes[rows.preamble_size(text)..])
+  prove every row in rows_of(text) {
+    row.content.size == 0
+      or columns.column_after(row.indent, tab_width) == evidence.tabs_in(row) * tab_width
+  } by {
+    if row.content.size > 0 {
+      prove rows.is_row(row)
+      evidence.only_tabs(row.indent, tab_width)
+    }
+  }
+
+  prove every vote in votes_of(text, tab_width) { vote == :tab } by {
+    voter = evidence.voter_for(text, vote, tab_width)
+    prove vote_of(text, voter, tab_width) == some(vote)
+  }
+
+  prove not evidence.mixes_styles(text, tab_width)
+  prove votes_of(text, tab_width).count_of(:tab) == votes_of(text, tab_width).size
+}
