@@ -87,6 +87,8 @@ These hold for every text and tab width, in any call that doesn't run out of mem
   asked for, and the other lines stay as they were.
 - A refusal gives the first of those three reasons that applies, and the first line that it's true
   of.
+- A whole text can always move right, and left by as much as its margin.
+- The non-blank lines that are nested under a line are just its children, their children and so on.
 - `parents` and `margin` return what their definitions say.
 - `detect` follows the rule above from the text to the guess: which lines are ignored, how the
   others vote, whether they mix styles, and which unit wins. A tie goes to the one that comes first.

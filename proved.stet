@@ -4,8 +4,10 @@
 import ./brackets { heads_a_block }
 import ./columns
 import ./evidence { head_of, opens_comment, step_from, vote_of, votes_of }
-import ./indentation { TabWidth, detect }
-import ./rows { rows_of }
+import ./indentation { Distance, Style, TabWidth, detect, shift }
+import ./nesting { is_under, parent_of }
+import ./rows { rows_of, starts_of }
+import ./shifting
 
 // A line in the body of a block, by rule 7 in NOTES.md.
 spec fn is_body(text: Str, line: Int, tab_width: TabWidth) -> Bool {
@@ -98,4 +100,29 @@ pub proof fn only_tabs_are_clear(text: Str, body: Int, tab_width: TabWidth) {
 
   prove not evidence.mixes_styles(text, tab_width)
   prove votes_of(text, tab_width).count_of(:tab) == votes_of(text, tab_width).size
+}
+
+// An editor can always indent a whole text, or take off as much as its margin.
+pub proof fn a_whole_text_can_move(
+  text: Str,
+  distance: Distance,
+  style: Style,
+  tab_width: TabWidth,
+) {
+  spec before = starts_of(text, tab_width)
+
+  require distance >= -nesting.margin_of(before)
+
+  claim shift(text, :all, distance, style, tab_width) succeeds
+
+  nesting.moving_all_keeps_parents(before, shifting.moved_by(before, :all, distance), distance)
+}
+
+// What's nested under a line is just its children, their children and so on. So a block never
+// leaves a descendant behind, or takes a line from another parent.
+pub proof fn a_block_is_a_line_and_its_descendants(starts: [Int?], head: Int, line: Int) {
+  require 0 <= head < starts.size and 0 <= line < starts.size and starts[line] is not none
+  claim is_under(starts, head, line)
+    == (parent_of(starts, line) is some(parent)
+      and (parent == head or is_under(starts, head, parent)))
 }
