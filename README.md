@@ -48,8 +48,9 @@ its parent may be outside the block.
 ## How the unit is guessed
 A line with a parent votes for a tab if its indentation has more tabs than its parent's, and
 otherwise for as many spaces as it's indented beyond its parent. A line with no parent votes only if
-it's indented with a tab. Lines whose parent opens a `/*` comment are ignored, and so are lines that
-are *lined up*, which takes all three of these:
+it's indented with a tab. A line is ignored if its parent *opens a comment*, which means that it
+begins with `/*` and has no `*/` anywhere. So is a line that's *lined up*, which takes all three of
+these:
 - The line starts just after an opening bracket in its parent. The brackets are `(`, `[` and `{`.
   Each byte after the parent's indentation counts as one column.
 - That bracket is still open at the end of the parent's line. Any closing bracket closes the latest
@@ -69,8 +70,8 @@ if (a &&
 ```
 
 The guess is `:missing` if there are no votes. It's `:clear` if one unit has at least three quarters
-of them, unless some indentation has a tab and some begins with a space. Otherwise it's `:mixed`,
-with the unit that has the most votes.
+of them, unless among the lines that aren't ignored, some indentation has a tab and some begins with
+a space. Otherwise it's `:mixed`, with the unit that has the most votes.
 
 ## What's proved
 These hold for every text and tab width, in any call that doesn't run out of memory.

@@ -185,6 +185,17 @@ test "a closed comment or a bracket that ends its line can still have a body" {
   expect detect("foo(\n    a)", 4) == :clear(:spaces(4))
 }
 
+test "a line opens a comment only if it begins with one, and has no end of one anywhere" {
+  expect detect(each("/*", "/* a * /", "/* a /* b") + "\n * c", 4) == :missing
+  expect detect(each("x; /* a", "/* a */ /* b", "/*/ a") + "\n * c", 4) == :clear(:spaces(1))
+  expect detect("for f in src/*; do\n  echo\ndone", 4) == :clear(:spaces(2))
+}
+
+test "a line that's ignored doesn't mix the styles" {
+  expect detect("a\n\tb\nf(c,\n  d)", 4) == :clear(:tab)
+  expect detect("a\n  b\n/* c\n\td */", 4) == :clear(:spaces(2))
+}
+
 test "a body is evidence even if it starts just after a bracket that's been closed" {
   expect detect("if (a) \{\n    c;\n    d;\n}\n", 4) == :clear(:spaces(4))
   expect detect("if (a) \{\n\tc;\n}\n", each(4, 8)) == :clear(:tab)
