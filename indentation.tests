@@ -258,6 +258,27 @@ test "a very long line's brackets are read once, however many children follow th
   expect detect(brackets + " ".repeat(1_000_000) + "\n" + children, 4) == :clear(:spaces(1))
 }
 
+// These would run out of time if a search went back over the lines or the marks before it.
+test "long runs of blank lines, siblings and byte order marks are read once" {
+  blanks = "a\n" + "\n".repeat(200_000) + " b\n".repeat(200_000)
+  expect parents(blanks, 4)[400_000] == some(0)
+  expect shift(blanks, :lines(400_000, 400_001), 1, :spaces, 4) fails :changes_parent(400_000)
+
+  marks = " \u{feff}".repeat(500_000)
+  expect strip_margin(marks + "  a\r".repeat(200_000), 4) == marks + "a\r".repeat(200_000)
+}
+
+test "a number from outside can be checked before it's passed" {
+  expect TabWidth.of(each(-1, 0, 16_385)) is none
+  expect TabWidth.of(each(1, 16_384)) is not none
+  expect Distance.of((1 << 48) + 1) is none
+  expect Distance.of(each(Int.min_value(), 1 << 48)) is not none
+}
+
+test "the farthest shift is refused before anything is written" {
+  expect shift("a\nb", :lines(1, 2), 1 << 48, :spaces, 4) fails :changes_parent(1)
+}
+
 test "the widest tab works like any other" {
   expect margin("\t\t a", 16_384) == 32_769
   expect shift("\ta", :all, 16_385, :tabs, 16_384) == "\t\t a"
