@@ -104,12 +104,13 @@ pub fn without_margin(indent: Str, margin: Int, tab_width: TabWidth) -> Text {
     cut += 1
   }
 
+  // No other cut is clean, since an earlier one falls short of the margin and a later one passes
+  // it.
   prove every later in cut + 1..=indent.size {
     column_after(indent.bytes[..later], tab_width) > margin
-  } by {
-    columns_rise(indent.bytes[..later], cut, tab_width)
   }
 
+  // A cut that passed the margin is at a tab stop, so what follows it is too narrow to be kept.
   prove if column % tab_width == 0 or not indent.has('\t') {
     column_after(indent, tab_width) == column + column_after(indent.bytes[cut..], tab_width)
   } by {

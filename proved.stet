@@ -32,8 +32,6 @@ pub proof fn bodies_in_both_styles_are_mixed(text: Str, one: Int, other: Int, ta
 
   a_body_is_never_ignored(text, one, tab_width)
   a_body_is_never_ignored(text, other, tab_width)
-  evidence.tabs_are_counted(rows_of(text)[one])
-  prove evidence.mixes_styles(text, tab_width)
 }
 
 pub proof fn a_unit_is_never_made_up(text: Str, tab_width: TabWidth) {
@@ -63,17 +61,8 @@ pub proof fn steady_spaces_are_clear(text: Str, body: Int, count: Int, tab_width
   claim detect(text, tab_width) == :clear(:spaces(count))
 
   a_body_is_never_ignored(text, body, tab_width)
-  prove every row in rows_of(text) { row.content.size == 0 or evidence.tabs_in(row) == 0 } by {
-    evidence.tabs_are_counted(row)
-  }
-
-  prove every vote in votes_of(text, tab_width) { vote == :spaces(count) } by {
-    voter = evidence.voter_for(text, vote, tab_width)
-    prove vote_of(text, voter, tab_width) == some(vote)
-  }
-
-  prove not evidence.mixes_styles(text, tab_width)
-  prove votes_of(text, tab_width).count_of(:spaces(count)) == votes_of(text, tab_width).size
+  prove every row in rows_of(text) { row.content.size == 0 or evidence.tabs_in(row) == 0 }
+  prove every vote in votes_of(text, tab_width) { vote == :spaces(count) }
 }
 
 pub proof fn only_tabs_are_clear(text: Str, body: Int, tab_width: TabWidth) {
@@ -82,6 +71,8 @@ pub proof fn only_tabs_are_clear(text: Str, body: Int, tab_width: TabWidth) {
   claim detect(text, tab_width) == :clear(:tab)
 
   a_body_is_never_ignored(text, body, tab_width)
+
+  // With only tabs, a line that's indented beyond its parent has more of them.
   rows.split_is_well_formed(text.bytes[rows.preamble_size(text)..])
   prove every row in rows_of(text) {
     row.content.size == 0
@@ -97,9 +88,6 @@ pub proof fn only_tabs_are_clear(text: Str, body: Int, tab_width: TabWidth) {
     voter = evidence.voter_for(text, vote, tab_width)
     prove vote_of(text, voter, tab_width) == some(vote)
   }
-
-  prove not evidence.mixes_styles(text, tab_width)
-  prove votes_of(text, tab_width).count_of(:tab) == votes_of(text, tab_width).size
 }
 
 // An editor can always indent a whole text, or take off as much as its margin.

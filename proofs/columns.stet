@@ -16,15 +16,6 @@ proof fn tabs_then_spaces(indent: [u8], tabs: Int, tab_width: TabWidth) {
   }
 }
 
-proof fn columns_rise(indent: [u8], cut: Int, tab_width: TabWidth) {
-  require 0 <= cut <= indent.size
-  decreases indent.size
-  claim column_after(indent[..cut], tab_width) + indent.size - cut
-    <= column_after(indent, tab_width)
-
-  if cut < indent.size { columns_rise(indent[..indent.size - 1], cut, tab_width) }
-}
-
 // What follows a cut is as wide by itself as it was in place, if it starts at a tab stop or has no
 // tab.
 proof fn widths_add_up(indent: [u8], cut: Int, tab_width: TabWidth) {

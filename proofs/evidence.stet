@@ -17,11 +17,7 @@ pub spec fn voter_for(text: Str, unit: Unit, tab_width: TabWidth) -> Int {
     else 0
 }
 
-pub proof fn tabs_are_counted(row: Row) {
-  claim (tabs_in(row) > 0) == row.indent.has('\t')
-
-  count_of_positive(row.indent, '\t')
-}
+pub proof fn tabs_are_counted(row: Row) { claim (tabs_in(row) > 0) == row.indent.has('\t') }
 
 pub proof fn one_byte_is_counted(bytes: [u8], byte: u8) {
   decreases bytes.size
