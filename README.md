@@ -81,11 +81,11 @@ These hold for every text and tab width, in any call that doesn't run out of mem
 - Stripping moves every non-blank line left by the margin and leaves no margin. Stripping twice is
   the same as stripping once.
 - Stripping keeps the rest of a line's indentation as it was written, if the margin can be cut off
-  its front and leave the right width. That's always so if the indentation has no tab, or the margin
-  ends at a tab stop. Otherwise it's rewritten in tabs padded with spaces.
+  its front and leave the right width. Otherwise it's rewritten in tabs padded with spaces. If the
+  indentation has no tab, or the margin ends at a tab stop, it only ever loses bytes from its front.
 - A shift is refused exactly when its block isn't in the text, a line would pass the left edge or a
   parent would change. Otherwise the block's non-blank lines move by just the distance that was
-  asked for, and the other lines stay as they were.
+  asked for, and the other lines stay as they were. Lines that move are written in the given style.
 - A refusal gives the first of those three reasons that applies, and the first line that it's true
   of.
 - A whole text can always move right, and left by as much as its margin.
@@ -93,16 +93,24 @@ These hold for every text and tab width, in any call that doesn't run out of mem
 - `parents` and `margin` return what their definitions say.
 - `detect` follows the rule above from the text to the guess: which lines are ignored, how the
   others vote, whether they mix styles, and which unit wins. A tie goes to the one that comes first.
-- Call a line a *body* if its parent closes all its brackets or ends with an opening one, and doesn't
-  open a comment. A body always votes. If one body's indentation has a tab and another's begins with
-  a space, the guess is `:mixed`.
+- Call a line a *body* if its parent closes all its brackets or ends with an opening one, and
+  doesn't open a comment. A body always votes. If one body's indentation has a tab and another's
+  begins with a space, the guess is `:mixed`.
 - A guess never names a unit that the text doesn't show. It's a tab only if a non-blank line is
   indented with one, and some spaces only if a line is just that many columns beyond its parent.
 - A text that has a body gets a `:clear` guess if it's indented only with tabs, or only with spaces
   and always by the same step.
 - Every call ends, no index is out of range, and no column overflows.
 
+The claims are on the calls themselves, in [indentation.stet](indentation.stet) and
+[proved.stet](proved.stet). They stop at their definitions, which are the `spec fn`s that say what a
+line, a column, a parent, a block and a vote are, and they take Stet's standard library as given. No
+proof says that a guess is the unit that the text's author meant.
+
 ## What's only tested
+- That those definitions mean what this page says. Every call is compared with examples, and with a
+  plain model that shares no code with them.
+- A unit's `style()` and `width(tab_width)`, the wording of a refusal, and the demo.
 - Speed. Time and memory grow in step with the text and the result. By hand, each call took under
   half a second and 500 MB on 100 MB of source code.
 
