@@ -5,8 +5,8 @@
   of the indentation. So if a tab or a character outside ASCII comes before the bracket, a line that
   looks lined up may vote: `é(a,` with `  b)` under it is a clear 2 spaces.
 - **Should more lines count as opening a comment?** Only one that begins with `/*` and has no `*/`
-  does. So ` * c` is a clear 1 space under `x; /* a`, `/* a */ /* b` or `/*/ a`, though each leaves a
-  C comment open. Looking further into the line would lose the body of `for f in src/*; do`.
+  does. So ` * c` is a clear 1 space under `x; /* a`, `/* a */ /* b` or `/*/ a`, though each leaves
+  a C comment open. Looking further into the line would lose the body of `for f in src/*; do`.
 
 ## Rules that must always hold
 1. Nothing in my text changes but the whitespace at the start of its lines. Line endings stay as

@@ -275,6 +275,8 @@ test "a number from outside can be checked before it's passed" {
   expect Distance.of(each(Int.min_value(), 1 << 48)) is not none
 }
 
+// With `--thorough`, some damaged copies of this text can be shifted, and stet notes that the
+// result wouldn't fit in memory. README.md leaves that limit to the caller.
 test "the farthest shift is refused before anything is written" {
   expect shift("a\nb", :lines(1, 2), 1 << 48, :spaces, 4) fails :changes_parent(1)
 }
