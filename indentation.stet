@@ -68,6 +68,7 @@ pub fn convert(text: Str, style: Style, tab_width: TabWidth) -> Text {
 
   layout = Layout.of(text)
   layout.with_indents(layout.lines.map(line => {
+    if line.is_blank() { return "" }
     columns.spelled(columns.width(line.indent, tab_width), style, tab_width)
   }))
 }
