@@ -21,8 +21,6 @@
    with an opening one, unless that line opens a comment.
 
 ## Other rules
-- If whitespace comes before a byte order mark on the first line, it stays as it is, and the line's
-  indentation is what follows the mark. A mark on any other line is ordinary content.
 - Stripping a margin keeps the rest of a line's indentation as it was written, when that still has
   the right width. Otherwise the line had a tab, and it's rewritten in tabs padded with spaces.
 - A shift that would nest a line under its sibling is refused, though an editor's Tab key allows it.

@@ -43,7 +43,9 @@ its parent may be outside the block.
 - Whitespace is tabs and spaces. A tab goes to the next multiple of the tab width, from 1 to 16,384.
 - A line with only whitespace is blank. No call changes it, and it doesn't affect a margin, a parent
   or a guess.
-- A byte order mark at the start stays in front of the first line's indentation.
+- A byte order mark at the start stays in front of the first line's indentation. So does one with
+  only whitespace or other marks before it. That whitespace never changes and takes up no columns,
+  so the line counts as less indented than it looks. A mark anywhere else is ordinary content.
 
 ## How the unit is guessed
 A line with a parent votes for a tab if its indentation has more tabs than its parent's, and
@@ -73,8 +75,13 @@ The guess is `:missing` if there are no votes. It's `:clear` if one unit has at 
 of them, unless among the lines that aren't ignored, some indentation has a tab and some begins with
 a space. Otherwise it's `:mixed`, with the unit that has the most votes.
 
+So `:clear` says that the votes agree, and one vote is enough. If a text's only indented line is a
+title that's centered in column 24, the guess is a clear 24 spaces.
+
 ## What's proved
-These hold for every text and tab width, in any call that doesn't run out of memory.
+These hold for every text and tab width, in any call that doesn't run out of memory. Columns and
+parents are as "How a text is read" gives them, which isn't how they look if whitespace comes before
+a byte order mark.
 - Converting, stripping and shifting change nothing but the indentation of non-blank lines, and
   every line keeps its parent.
 - Converting keeps each non-blank line's column, and writes it in the style that was asked for.
@@ -111,11 +118,13 @@ proof says that a guess is the unit that the text's author meant.
 - That those definitions mean what this page says. Every call is compared with examples, and with a
   plain model that shares no code with them.
 - A unit's `style()` and `width(tab_width)`, the wording of a refusal, and the demo.
-- Speed. Time and memory grow in step with the text and the result. By hand, each call took under
-  half a second and 500 MB on 100 MB of source code.
+- Speed and memory, which grow in step with the text and the result. By hand, each call took under
+  a second and 500 MB on 100 MB of source code. Each line costs up to about 120 bytes, so 10 MB of
+  nothing but line endings takes over 1 GB.
 
 ## What's checked at run time
 A tab width outside its range, or a shift of more than 2^48 columns to the right, is a caller's
 mistake, and panics. Check a number from outside with `indentation.TabWidth.of(number)` or
-`indentation.Distance.of(number)`. A result has to fit in memory, so a program that takes distances
-from strangers should set a limit of its own.
+`indentation.Distance.of(number)`. A result that doesn't fit in memory stops the program, and a
+short text can have a huge one. So a program that takes distances or tab widths from strangers
+should set limits of its own.
