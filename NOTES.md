@@ -1,12 +1,28 @@
 # Notes
 
 ## Open questions
+The first four can each give a clear guess that a reader would call wrong, against rule 6. They
+follow from the rule for guessing that the owner chose, so changing them is the owner's call.
 - **Should a bracket's place in its line be counted in columns?** It's counted in bytes from the end
   of the indentation. So if a tab or a character outside ASCII comes before the bracket, a line that
-  looks lined up may vote: `é(a,` with `  b)` under it is a clear 2 spaces.
+  looks lined up may vote: `größe = f(a,` with `b)` under the `a` is a clear 10 spaces. Counting
+  columns would need a width for each character, and editors differ on wide ones.
 - **Should more lines count as opening a comment?** Only one that begins with `/*` and has no `*/`
   does. So ` * c` is a clear 1 space under `x; /* a`, `/* a */ /* b` or `/*/ a`, though each leaves
-  a C comment open. Looking further into the line would lose the body of `for f in src/*; do`.
+  a C comment open. Counting any `/*` that follows whitespace and isn't closed would mend the first
+  two, and keep the body of `for f in src/*; do`. It would lose that of `for f in /*; do`.
+- **Should a comment after an opening bracket hide the body?** At a tab width of 8, a tab under
+  `if (a) { // x` lands just after the `{`, and is ignored as lined up. So a text that's otherwise
+  indented with spaces stays clear, though its styles are mixed. The other way is that an ignored
+  line still mixes the styles, but then so would spaces that line up arguments in a text of tabs.
+- **Should a clear guess have a widest unit?** It has none, so a centered title or a continued
+  declaration can give a clear 24 or 81 spaces. Steps of more than 8 could be called mixed instead.
+- **Should whitespace before a byte order mark count as indentation?** It doesn't, which matters
+  when a file is pasted, mark and all, at an indented spot on the first line. The text
+  `"    \u{feff}a\n    b"` looks like two siblings with a margin of 4, but it has no margin, and `a`
+  is the parent of `b`. So a shift can change a parent as it looks, and converting can move that
+  line. Counting it would mean moving the mark to the front. Reading the mark as content would break
+  rule 5, since stripping `"  \u{feff}  a"` would leave a mark with a new margin after it.
 
 ## Rules that must always hold
 1. Nothing in my text changes but the whitespace at the start of its lines. Line endings stay as
