@@ -227,9 +227,27 @@ test "only tabs and spaces are skipped at the end of a heading" {
   expect detect("f(" + each("\u{c}", "\u{a0}", " // a") + "\n  b", 4) == :missing
 }
 
-test "a bracket's place in its line is counted in bytes" {
-  expect detect("é(a,\n   b)", 4) == :missing
-  expect detect("é(a,\n  b)", 4) == :clear(:spaces(2))
+test "a letter before a bracket is one column, accented or not" {
+  expect detect(each("größe", "groxe") + " = f(a,\n          b)\n", 4) == :missing
+  expect detect(each("é", "e") + "(x,\n   y)\n", 4) == :clear(:spaces(3))
+  expect detect(each("é", "e") + "(a,\n  b)", 4) == :missing
+}
+
+test "a tab before a bracket goes to the next tab stop, counted from the start of the line" {
+  expect detect("x\tf(a,\n      b)\n", 4) == :missing
+  expect detect("x\tf(a,\n      b)\n", 8) == :clear(:spaces(6))
+  expect detect("if a:\n  xy\tf(a,\n          b)\n", 4) == :clear(:spaces(2))
+}
+
+test "a wide or combining character is one column too" {
+  expect detect("名前(x,\n   y)\n", 4) == :missing
+  expect detect("名前(x,\n     y)\n", 4) == :clear(:spaces(5))
+  expect detect("e\u{301}(x,\n   y)\n", 4) == :missing
+}
+
+test "a byte order mark takes up a column only where it's content" {
+  expect detect(each("", "  ") + "\u{feff}x\tf(a,\n      b)\n", 4) == :missing
+  expect detect("a\n\u{feff}f(a,\n   b)\n", 4) == :missing
 }
 
 test "a body that starts where its condition goes on is taken to be lined up" {
