@@ -1,4 +1,5 @@
-// Converts between a run of tabs and spaces and the column that it reaches.
+// Converts between a run of tabs and spaces and the column that it reaches, and counts the columns
+// in the rest of a line.
 
 part proofs/columns
 
@@ -23,6 +24,25 @@ pub spec fn column_after(indent: [u8], tab_width: TabWidth) -> Int {
   last = indent.last() else return 0
   before = column_after(indent[..indent.size - 1], tab_width)
   if last == '\t' { (before / tab_width + 1) * tab_width } else { before + 1 }
+}
+
+// Holds of every byte of a UTF-8 character but the first.
+pub spec fn is_continuation(byte: u8) -> Bool { 0x80 <= byte < 0xc0 }
+
+// The column that `content` reaches if it begins in column `start`. A tab goes to the next tab
+// stop, and any other code point goes one column.
+pub spec fn column_reached(start: Int, content: [u8], tab_width: TabWidth) -> Int {
+  claim result >= start
+
+  last = content.last() else return start
+  before = column_reached(start, content[..content.size - 1], tab_width)
+  if last == '\t' {
+    (before / tab_width + 1) * tab_width
+  } else if is_continuation(last) {
+    before
+  } else {
+    before + 1
+  }
 }
 
 pub fn width(indent: Str, tab_width: TabWidth) -> Int {

@@ -3,7 +3,7 @@
 part proofs/evidence
 
 import ./brackets { is_anchor }
-import ./columns { TabWidth, column_after, max_column }
+import ./columns { TabWidth, column_after, column_reached, max_column }
 import ./guessing { Unit }
 import ./nesting { parent_of }
 import ./rows { Row, rows_of, starts_of }
@@ -30,12 +30,20 @@ pub spec fn head_of(text: Str, line: Int, tab_width: TabWidth) -> Row? {
   rows_of(text)[at]
 }
 
+// Holds if `column` is the next one after an anchor's, in `content` that begins in column `start`.
+pub spec fn follows_anchor(column: Int, start: Int, content: [u8], tab_width: TabWidth) -> Bool {
+  any at in 0..content.size {
+    is_anchor(content, at) and column == column_reached(start, content[..at], tab_width) + 1
+  }
+}
+
 // The guess ignores a line that's blank, is under the start of a comment, or is lined up.
 pub spec fn is_evidence(text: Str, line: Int, tab_width: TabWidth) -> Bool {
   row = rows_of(text).get(line) else return false
   head = head_of(text, line, tab_width) else return row.content.size > 0
-  not opens_comment(head.content)
-    and not is_anchor(head.content, step_from(head, row, tab_width) - 1)
+  column = column_after(row.indent, tab_width)
+  start = column_after(head.indent, tab_width)
+  not opens_comment(head.content) and not follows_anchor(column, start, head.content, tab_width)
 }
 
 pub spec fn vote_of(text: Str, line: Int, tab_width: TabWidth) -> Unit? {

@@ -15,12 +15,26 @@ table Bracket | opening: Str | closing: Str {
 
 table Filler    | written: Str {
   letter        | "a"
-  wide_letter   | "é"
+  accented      | "é"
+  wide_letter   | "名"
+  emoji         | "🙂"
   space         | " "
   tab           | "\t"
   quote         | "\""
   comment_start | "/*"
   comment_end   | "*/"
+}
+
+// There are letters of each size in UTF-8. Some end in a byte that's a bracket's or a tab's
+// plus 128.
+table Letter | written: Str {
+  plain      | "e"
+  capital    | "Z"
+  grave      | "è"
+  acute      | "É"
+  sharp      | "ß"
+  wide       | "名"
+  gothic     | "𐌰"
 }
 
 type Piece = opening(Bracket) | closing(Bracket) | filler(Filler)
@@ -38,29 +52,32 @@ fn content_of(pieces: [Piece]) -> Text {
   written.join("").trim_start()
 }
 
-fn column_of(row: Row, tab_width: Int) -> Int {
-  var column = 0
-  for byte in row.indent.bytes {
-    column += 1
-    while byte == '\t' and column % tab_width != 0 { column += 1 }
+// What's shown in each column of a line.
+fn cells_of(line: Str, tab_width: Int) -> List<Char> {
+  var cells = List<Char>()
+  for character in line.chars {
+    cells.push(character)
+    while character == '\t' and cells.size % tab_width != 0 { cells.push(' ') }
   }
 
-  column
+  cells
 }
 
-fn open_brackets(head: Str) -> List<Int> {
+fn column_of(row: Row, tab_width: Int) -> Int { cells_of(row.indent, tab_width).size }
+
+fn open_brackets(cells: [Char]) -> List<Int> {
   var open = List<Int>()
-  for at, byte in head.bytes {
-    if "([\{".has(byte) { open.push(at) }
-    if ")]}".has(byte) { _ = open.pop() }
+  for column, cell in cells {
+    if cell is '(' | '[' | '{' { open.push(column) }
+    if cell is ')' | ']' | '}' { _ = open.pop() }
   }
 
   open
 }
 
-fn is_lined_up(head: Str, step: Int) -> Bool {
-  open_brackets(head).has(step - 1)
-    and not Bracket.all.any(bracket => head.trim_end().ends_with(bracket.opening))
+fn is_lined_up(head: Row, column: Int, tab_width: Int) -> Bool {
+  open_brackets(cells_of(head.indent + head.content, tab_width)).has(column - 1)
+    and not Bracket.all.any(bracket => head.content.trim_end().ends_with(bracket.opening))
 }
 
 fn guess_of(rows: [Row], tab_width: Int) -> Guess {
@@ -72,7 +89,7 @@ fn guess_of(rows: [Row], tab_width: Int) -> Guess {
     if parent is some(head) {
       step = column - column_of(head, tab_width)
       if head.content.starts_with("/*") and not head.content.contains("*/") { continue }
-      if is_lined_up(head.content, step) { continue }
+      if is_lined_up(head, column, tab_width) { continue }
       votes.push(
         if row.indent.count("\t") > head.indent.count("\t") { :tab } else { :spaces(step) }
       )
@@ -108,7 +125,7 @@ fn expect_body_is_evidence(head: Str) {
 
 test "a heading that closes all its brackets has a body" (pieces: List<Piece>, closer: Bracket) {
   var head = "a" + content_of(pieces.first_items(12))
-  while not open_brackets(head).is_empty() { head += closer.closing }
+  while not open_brackets(head.char_list()).is_empty() { head += closer.closing }
   expect_body_is_evidence(head)
 }
 
@@ -142,5 +159,49 @@ test "every line under every heading of five pieces agrees with the model" {
         4,
       )
     }
+  }
+}
+
+test "lines at every column under one heading agree with the model" (
+  margin: Spaces,
+  pieces: List<Piece>,
+  tab_width: Width,
+) {
+  head = Row { indent: " ".repeat(margin), content: "a" + content_of(pieces.first_items(12)) }
+  end = cells_of(head.indent + head.content, tab_width).size
+
+  // Each new line is left of those before it, so they're all children of the heading.
+  var rows: List<Row> = [head]
+  for column in reverse margin + 1..=end + 1 {
+    child = Row { indent: " ".repeat(column), content: "b" }
+    rows.push(child)
+    expect_same_guess([head, child], tab_width)
+    expect_same_guess(rows, tab_width)
+  }
+}
+
+test "arguments under their first one aren't evidence, whatever comes before the bracket" (
+  margin: Spaces,
+  pieces: List<Piece>,
+  bracket: Bracket,
+  tab_width: Width,
+) {
+  call = " ".repeat(margin) + "f" + content_of(pieces) + bracket.opening
+  lined_up = " ".repeat(cells_of(call, tab_width).size)
+  expect indentation.detect("{call}a,\n{lined_up}b,\n{lined_up}c", tab_width) == :missing
+}
+
+test "putting one letter in place of another never changes the guess" (
+  before: List<Piece>,
+  letter: Letter,
+  after: List<Piece>,
+  tab_width: Width,
+) {
+  start = content_of(before.first_items(6))
+  end = content_of(after.first_items(6))
+  for column in 1..=(start.size + end.size + 2) * tab_width {
+    rest = end + "\n" + " ".repeat(column) + "b"
+    expect indentation.detect(start + letter.written + rest, tab_width)
+      == indentation.detect(start + "a" + rest, tab_width)
   }
 }
