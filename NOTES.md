@@ -1,12 +1,8 @@
 # Notes
 
 ## Open questions
-The first four can each give a clear guess that a reader would call wrong, against rule 6. They
+The first three can each give a clear guess that a reader would call wrong, against rule 6. They
 follow from the rule for guessing that the owner chose, so changing them is the owner's call.
-- **Should a bracket's place in its line be counted in columns?** It's counted in bytes from the end
-  of the indentation. So if a tab or a character outside ASCII comes before the bracket, a line that
-  looks lined up may vote: `größe = f(a,` with `b)` under the `a` is a clear 10 spaces. Counting
-  columns would need a width for each character, and editors differ on wide ones.
 - **Should more lines count as opening a comment?** Only one that begins with `/*` and has no `*/`
   does. So ` * c` is a clear 1 space under `x; /* a`, `/* a */ /* b` or `/*/ a`, though each leaves
   a C comment open. Counting any `/*` that follows whitespace and isn't closed would mend the first
@@ -35,6 +31,7 @@ follow from the rule for guessing that the owner chose, so changing them is the 
 6. A guess never passes off mixed or missing evidence as a clear answer.
 7. A block's body is evidence for the guess when its heading line closes all its brackets or ends
    with an opening one, unless that line opens a comment.
+8. Putting one letter in place of another, accented or not, never changes the guess.
 
 ## Other rules
 - Stripping a margin keeps the rest of a line's indentation as it was written, when that still has

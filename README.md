@@ -53,8 +53,9 @@ otherwise for as many spaces as it's indented beyond its parent. A line with no 
 it's indented with a tab. A line is ignored if its parent *opens a comment*, which means that it
 begins with `/*` and has no `*/` anywhere. So is a line that's *lined up*, which takes all three of
 these:
-- The line starts just after an opening bracket in its parent. The brackets are `(`, `[` and `{`.
-  Each byte after the parent's indentation counts as one column.
+- The line starts in the next column after an opening bracket in its parent. The brackets are `(`,
+  `[` and `{`. A bracket's column is counted from the start of its own line. Each character (a
+  Unicode code point) is one column, and a tab goes to the next tab stop wherever it is.
 - That bracket is still open at the end of the parent's line. Any closing bracket closes the latest
   one that's open, whatever its kind, and does nothing if none is open. Brackets in quotes and
   comments count like any others.

@@ -61,6 +61,13 @@ fn advance(column: Int, byte: u8, tab_width: TabWidth) -> Int {
   if byte == '\t' { column - column % tab_width + tab_width } else { column + 1 }
 }
 
+// Like `advance`, for a byte that may be part of any character.
+pub fn advance_in_content(column: Int, byte: u8, tab_width: TabWidth) -> Int {
+  proved require 0 <= column <= max_column
+
+  if byte is 0x80..=0xbf { column } else { advance(column, byte, tab_width) }
+}
+
 // Returns the indentation that reaches `column`.
 pub fn spelled(column: Int, style: Style, tab_width: TabWidth) -> Text {
   require column >= 0

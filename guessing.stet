@@ -1,7 +1,7 @@
 // Guesses a text's indent unit. Each indented line votes for a unit, and the votes are counted.
 
 import ./brackets
-import ./columns { Style, TabWidth }
+import ./columns { Style, TabWidth, column_reached }
 import ./evidence { is_evidence, tabs_in, vote_of }
 import ./layout { Layout, Line }
 import ./nesting
@@ -28,27 +28,46 @@ pub type Guess = clear(Unit) | mixed(Unit) | missing
 
 // What a vote needs to know of a line. It's worked out once, since a long line can have many
 // children. Few lines need their anchors, so those aren't found until a child asks.
-type Shape { column: Int, tabs: Int, content: Str, opens_comment: Bool, anchors: Box<List<Bool>>? }
+type Shape {
+  column: Int,
+  tabs: Int,
+  content: Str,
+  opens_comment: Bool,
+  anchors: Box<List<Bool>>?,
+  cursor: Cursor,
+}
   claim if @anchors is some(found) { brackets.are_anchors(@content, found) }
+
+// How far a line's columns have been counted: the first `at` bytes of its content reach `column`.
+type Cursor { at: Int, column: Int }
+
+spec fn Shape.has_counted(self, tab_width: TabWidth) -> Bool {
+  0 <= @cursor.at <= @content.size
+    and @cursor.column == column_reached(@column, @content.bytes[..@cursor.at], tab_width)
+}
 
 spec fn Shape.describes(self, row: Row, tab_width: TabWidth) -> Bool {
   @column == columns.column_after(row.indent, tab_width)
     and @tabs == tabs_in(row)
     and @content.bytes == row.content
     and @opens_comment == evidence.opens_comment(row.content)
+    and @has_counted(tab_width)
 }
 
 fn shape_of(line: Line, tab_width: TabWidth) -> Shape {
+  claim result.cursor.column == result.column
   claim result.describes(line.row(), tab_width) by {
     evidence.one_byte_is_counted(line.indent, '\t')
   }
 
+  column = columns.width(line.indent, tab_width)
   Shape {
-    column: columns.width(line.indent, tab_width),
+    column,
     tabs: line.indent.count("\t"),
     content: line.content,
     opens_comment: line.content.starts_with("/*") and not line.content.contains("*/"),
     anchors: none,
+    cursor: Cursor { at: 0, column },
   }
 }
 
@@ -62,27 +81,36 @@ pub fn guess(layout: Layout, tab_width: TabWidth) -> Guess {
 
   var shapes = layout.lines.map(line => shape_of(line, tab_width))
   var votes = List<Unit>(), any_begins_with_space = false, any_has_tab = false
-  for at, parent in nesting.parents(layout.columns(tab_width)) {
+
+  // A line never starts right of an earlier sibling. So going up from the last line, a parent's
+  // cursor only has to move right, and its columns are counted once for all its children.
+  parents = nesting.parents(layout.columns(tab_width))
+  for at, parent in reverse parents {
     invariant shapes.size == rows_of(text).size
     invariant every i, shape in shapes { shape.describes(rows_of(text)[i], tab_width) }
-    invariant votes == range_list(0, at).filter_map(done => vote_of(text, done, tab_width))
-    invariant any_has_tab == any done in 0..at {
+    invariant every child in 0..at {
+      if parents[child] is some(above) { shapes[above].cursor.column < shapes[child].column }
+    }
+
+    invariant votes.reversed()
+      == range_list(at, shapes.size).filter_map(done => vote_of(text, done, tab_width))
+    invariant any_has_tab == any done in at..shapes.size {
       is_evidence(text, done, tab_width) and tabs_in(rows_of(text)[done]) > 0
     }
 
-    invariant any_begins_with_space == any done in 0..at {
+    invariant any_begins_with_space == any done in at..shapes.size {
       is_evidence(text, done, tab_width) and rows_of(text)[done].indent.starts_with(" ")
     }
 
+    prove range_list(at, shapes.size) == [at] + range_list(at + 1, shapes.size)
     line = layout.lines[at]
     if line.is_blank() { continue }
 
     Shape { column, tabs, .. } = shapes[at]
     if parent is some(above) {
       edit head = shapes[above]
-      step = column - head.column
-      if is_alignment(edit head, step) { continue }
-      votes.push(if tabs > head.tabs { :tab } else { :spaces(step) })
+      if is_alignment(edit head, column, tab_width) { continue }
+      votes.push(if tabs > head.tabs { :tab } else { :spaces(column - head.column) })
     } else if tabs > 0 {
       // A margin of spaces has no vote, since it may be any number of units wide.
       votes.push(:tab)
@@ -92,23 +120,54 @@ pub fn guess(layout: Layout, tab_width: TabWidth) -> Guess {
     if line.indent.starts_with(" ") { any_begins_with_space = true }
   }
 
+  votes.reverse()
   verdict(votes, any_has_tab and any_begins_with_space)
 }
 
-// Says whether a line that starts `step` columns to the right of `head` is just lined up with it,
-// inside a comment or after an open bracket. Counting those makes most C headers look indented
-// by 3.
-fn is_alignment(edit head: Shape, step: Int) -> Bool {
-  proved require step > 0
+// Says whether a child of `head` that starts in `column` is just lined up with it, inside a comment
+// or after an open bracket. Counting those makes most C headers look indented by 3.
+fn is_alignment(edit head: Shape, column: Int, tab_width: TabWidth) -> Bool {
+  proved require head.has_counted(tab_width)
+  proved require 0 <= head.column and head.cursor.column < column <= columns.max_column
   claim if brackets.heads_a_block(head.content) and not head.opens_comment { not result }
-  claim result == (head.opens_comment or brackets.is_anchor(head.content, step - 1))
-  claim identical(head, Shape { ..old head, anchors: head.anchors })
+  claim result
+    == (head.opens_comment or evidence.follows_anchor(column, head.column, head.content, tab_width))
+  claim identical(head, Shape { ..old head, anchors: head.anchors, cursor: head.cursor })
+  claim head.has_counted(tab_width) and head.cursor.column < column
 
   if head.opens_comment { return true }
-  if step > head.content.size or not brackets.is_opening(head.content[step - 1]) { return false }
+  proof columns.reach_only_grows(head.column, head.content, tab_width)
+  at = head.seek(column, tab_width) else return false
+  if not brackets.is_opening(head.content[at]) { return false }
 
   if head.anchors is none { head.anchors = Box.of(brackets.anchors(head.content)) }
-  head.anchors is some(anchors) and anchors[step - 1]
+  head.anchors is some(anchors) and anchors[at]
+}
+
+// Moves the cursor to the character just before `column`, and returns where that is in the content.
+// It's none if the line ends sooner.
+fn Shape.seek(edit self, column: Int, tab_width: TabWidth) -> Int? {
+  proved require @has_counted(tab_width)
+  proved require 0 <= @column and @cursor.column < column <= columns.max_column
+  claim identical(self, Shape { ..old self, cursor: @cursor })
+  claim @has_counted(tab_width) and @cursor.column < column
+  claim match result {
+    some(at) => at == @cursor.at
+      and at < @content.size
+      and column_reached(@column, @content.bytes[..at + 1], tab_width) >= column
+    none => @cursor.at == @content.size
+  }
+
+  while @cursor.at < @content.size {
+    invariant @has_counted(tab_width) and @cursor.column < column
+    decreases @content.size - @cursor.at
+
+    next = columns.advance_in_content(@cursor.column, @content[@cursor.at], tab_width)
+    if next >= column { return @cursor.at }
+    @cursor = Cursor { at: @cursor.at + 1, column: next }
+  }
+
+  none
 }
 
 // The unit with the most votes wins, and of several that tie, the one that was seen first.

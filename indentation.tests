@@ -276,6 +276,18 @@ test "a very long line's brackets are read once, however many children follow th
   expect detect(brackets + " ".repeat(1_000_000) + "\n" + children, 4) == :clear(:spaces(1))
 }
 
+// With the widest tab, a short line can start millions of columns into its parent. This would run
+// out of time if they were counted again for each child, or for each column that one starts in.
+test "a very long line's columns are counted once, however far along it its children start" {
+  var children = ""
+  for tabs in reverse 100..200 {
+    for spaces in reverse 0..200 { children += "\t".repeat(tabs) + " ".repeat(spaces) + "a\n" }
+  }
+
+  expect detect("é".repeat(4_000_000) + "\n" + children, 16_384) == :clear(:tab)
+  expect detect("(".repeat(4_000_000) + "a\n" + children, 16_384) == :missing
+}
+
 // These would run out of time if a search went back over the lines or the marks before it.
 test "long runs of blank lines, siblings and byte order marks are read once" {
   blanks = "a\n" + "\n".repeat(200_000) + " b\n".repeat(200_000)

@@ -27,3 +27,18 @@ proof fn widths_add_up(indent: [u8], cut: Int, tab_width: TabWidth) {
 
   if cut < indent.size { widths_add_up(indent[..indent.size - 1], cut, tab_width) }
 }
+
+// More of a line reaches at least as far.
+pub proof fn reach_only_grows(start: Int, content: [u8], tab_width: TabWidth) {
+  decreases content.size
+  claim every end in 0..=content.size {
+    every earlier in 0..=end {
+      column_reached(start, content[..earlier], tab_width)
+        <= column_reached(start, content[..end], tab_width)
+    }
+  }
+
+  if content.size > 0 {
+    reach_only_grows(start, content[..content.size - 1], tab_width)
+  }
+}
