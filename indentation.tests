@@ -153,6 +153,21 @@ test "a clear guess takes three quarters of the lines" {
   expect detect("a\n" + "  b\n".repeat(74) + "c\n" + "   d\n".repeat(26), 4) == :mixed(:spaces(2))
 }
 
+test "a guess of more than 8 spaces is mixed, with the same unit" {
+  count = each(9, 24, 73)
+  expect detect("Title\n" + " ".repeat(count) + "x\n", 4) == :mixed(:spaces(count))
+  expect detect("Title\n" + " ".repeat(8) + "x\n", 4) == :clear(:spaces(8))
+  expect detect("a\n\tb\n", each(16, 16_384)) == :clear(:tab)
+}
+
+test "a wide step votes like any other" {
+  wide = " ".repeat(16) + "e\n"
+  expect detect("a\n    b\n    c\n    d\n" + wide, 4) == :clear(:spaces(4))
+  expect detect("a\n    b\n    d\n" + wide, 4) == :mixed(:spaces(4))
+  expect detect("a\n" + wide + "    b\n", 4) == :mixed(:spaces(16))
+  expect detect("a\n    b\nc\n" + wide.repeat(3), 4) == :mixed(:spaces(16))
+}
+
 test "a tie goes to the unit that comes first" {
   expect detect("a\n    b\nc\n  d", 4) == :mixed(:spaces(4))
   expect detect("a\n  b\nc\n\td", 4) == :mixed(:spaces(2))
