@@ -181,7 +181,10 @@ pub spec fn is_verdict(answer: Guess, votes: [Unit], mixes_styles: Bool) -> Bool
   match answer {
     :missing => votes.size == 0
     :clear(unit) | :mixed(unit) => is_winner(unit, votes)
-      and (answer is :clear(_)) == (not mixes_styles and 4 * votes.count_of(unit) >= 3 * votes.size)
+      and (answer is :clear(_))
+        == (not mixes_styles
+          and 4 * votes.count_of(unit) >= 3 * votes.size
+          and not (unit is :spaces(count) and count > 8))
   }
 }
 

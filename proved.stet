@@ -51,14 +51,22 @@ pub proof fn a_unit_is_never_made_up(text: Str, tab_width: TabWidth) {
   }
 }
 
-pub proof fn steady_spaces_are_clear(text: Str, body: Int, count: Int, tab_width: TabWidth) {
+// An editor sets its indent width from a clear guess.
+pub proof fn a_clear_unit_is_never_wide(text: Str, tab_width: TabWidth) {
+  claim if detect(text, tab_width) is :clear(:spaces(count)) { 1 <= count <= 8 }
+
+  a_unit_is_never_made_up(text, tab_width)
+}
+
+pub proof fn steady_spaces_are_the_unit(text: Str, body: Int, count: Int, tab_width: TabWidth) {
   require is_body(text, body, tab_width)
   require every row in rows_of(text) { row.content.size == 0 or not row.indent.has('\t') }
   require every line, row in rows_of(text) {
     if head_of(text, line, tab_width) is some(head) { step_from(head, row, tab_width) == count }
   }
 
-  claim detect(text, tab_width) == :clear(:spaces(count))
+  claim if count <= 8 { detect(text, tab_width) == :clear(:spaces(count)) }
+  claim if count > 8 { detect(text, tab_width) == :mixed(:spaces(count)) }
 
   a_body_is_never_ignored(text, body, tab_width)
   prove every row in rows_of(text) { row.content.size == 0 or evidence.tabs_in(row) == 0 }

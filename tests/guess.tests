@@ -6,6 +6,7 @@ import indentation { Guess, Unit }
 type Width = Int where 1 <= it <= 8
 type Tabs = Int where 0 <= it <= 2
 type Spaces = Int where 0 <= it <= 6
+type Column = Int where 0 <= it <= 30
 
 table Bracket | opening: Str | closing: Str {
   round       | "("          | ")"
@@ -103,6 +104,7 @@ fn guess_of(rows: [Row], tab_width: Int) -> Guess {
   most = votes.map(vote => votes.count(other => other == vote)).max() else return :missing
   winner = votes.filter(vote => votes.count(other => other == vote) == most)[0]
   mixes = indents.any(indent => indent.has('\t')) and indents.any(indent => indent.starts_with(" "))
+  if winner is :spaces(count) and count > 8 { return :mixed(winner) }
   if 4 * most >= 3 * votes.size and not mixes { :clear(winner) } else { :mixed(winner) }
 }
 
@@ -116,7 +118,8 @@ fn expect_same_guess(rows: [Row], tab_width: Width) {
 fn expect_body_is_evidence(head: Str) {
   for step in 1..=head.size + 1 {
     body = " ".repeat(step) + "b\n"
-    expect indentation.detect("{head}\n{body}", 4) == :clear(:spaces(step))
+    alone: Guess = if step <= 8 { :clear(:spaces(step)) } else { :mixed(:spaces(step)) }
+    expect indentation.detect("{head}\n{body}", 4) == alone
     expect indentation.detect("{head}\n{body}c\n {body}", 4) == :mixed(:spaces(step))
     expect indentation.detect("{head}\n\tb\n", step) == :clear(:tab)
     expect indentation.detect("a\n b\n b\n b\n{head}\n\tb\n", step) == :mixed(:spaces(1))
@@ -147,6 +150,11 @@ test "the guess agrees with the model" (
 
   // Without the tabs, the styles are never mixed, so the votes alone decide.
   expect_same_guess(rows.map(row => Row { ..row, indent: row.indent.replace("\t", "") }), tab_width)
+}
+
+test "steps of any width agree with the model" (columns: List<Column>) {
+  rows = columns.map(column => Row { indent: " ".repeat(column), content: "a" })
+  for end in 0..=min(rows.size, 12) { expect_same_guess(rows[..end], 4) }
 }
 
 test "every line under every heading of five pieces agrees with the model" {
