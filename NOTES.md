@@ -1,7 +1,7 @@
 # Notes
 
 ## Open questions
-The first three can each give a clear guess that a reader would call wrong, against rule 6. They
+The first two can each give a clear guess that a reader would call wrong, against rule 6. They
 follow from the rule for guessing that the owner chose, so changing them is the owner's call.
 - **Should more lines count as opening a comment?** Only one that begins with `/*` and has no `*/`
   does. So ` * c` is a clear 1 space under `x; /* a`, `/* a */ /* b` or `/*/ a`, though each leaves
@@ -11,8 +11,6 @@ follow from the rule for guessing that the owner chose, so changing them is the 
   `if (a) { // x` lands just after the `{`, and is ignored as lined up. So a text that's otherwise
   indented with spaces stays clear, though its styles are mixed. The other way is that an ignored
   line still mixes the styles, but then so would spaces that line up arguments in a text of tabs.
-- **Should a clear guess have a widest unit?** It has none, so a centered title or a continued
-  declaration can give a clear 24 or 81 spaces. Steps of more than 8 could be called mixed instead.
 - **Should whitespace before a byte order mark count as indentation?** It doesn't, which matters
   when a file is pasted, mark and all, at an indented spot on the first line. The text
   `"    \u{feff}a\n    b"` looks like two siblings with a margin of 4, but it has no margin, and `a`
@@ -32,6 +30,7 @@ follow from the rule for guessing that the owner chose, so changing them is the 
 7. A block's body is evidence for the guess when its heading line closes all its brackets or ends
    with an opening one, unless that line opens a comment.
 8. Putting one letter in place of another, accented or not, never changes the guess.
+9. A clear guess is a tab or at most 8 spaces.
 
 ## Other rules
 - Stripping a margin keeps the rest of a line's indentation as it was written, when that still has

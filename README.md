@@ -72,12 +72,14 @@ if (a &&
 }
 ```
 
-The guess is `:missing` if there are no votes. It's `:clear` if one unit has at least three quarters
-of them, unless among the lines that aren't ignored, some indentation has a tab and some begins with
-a space. Otherwise it's `:mixed`, with the unit that has the most votes.
+The guess is `:missing` if there are no votes. It's `:clear` if a tab, or a unit of at most 8 spaces,
+has at least three quarters of them, unless among the lines that aren't ignored, some indentation
+has a tab and some begins with a space. Otherwise it's `:mixed`, with the unit that has the most
+votes.
 
-So `:clear` says that the votes agree, and one vote is enough. If a text's only indented line is a
-title that's centered in column 24, the guess is a clear 24 spaces.
+So `:clear` says that the votes agree, and one vote is enough. A wider step votes like any other,
+but is never clear. If a text's only indented line is a title that's centered in column 24, the
+guess is `:mixed(:spaces(24))`.
 
 ## What's proved
 These hold for every text and tab width, in any call that doesn't run out of memory. Columns and
@@ -107,7 +109,8 @@ a byte order mark.
 - A guess never names a unit that the text doesn't show. It's a tab only if a non-blank line is
   indented with one, and some spaces only if a line is just that many columns beyond its parent.
 - A text that has a body gets a `:clear` guess if it's indented only with tabs, or only with spaces
-  and always by the same step.
+  and always by the same step of up to 8. If that step is wider, it's the unit of a `:mixed` guess.
+- A `:clear` guess is a tab or from 1 to 8 spaces.
 - Every call ends, no index is out of range, and no column overflows.
 
 The claims are on the calls themselves, in [indentation.stet](indentation.stet) and

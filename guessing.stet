@@ -7,6 +7,9 @@ import ./layout { Layout, Line }
 import ./nesting
 import ./rows { Row, rows_of }
 
+// A wider step is more likely a centered title or a continued line than a level of indentation.
+const max_clear_spaces = 8
+
 pub type Unit = tab | spaces(Int)
 
 pub fn Unit.style(self) -> Style {
@@ -200,5 +203,6 @@ fn verdict(votes: [Unit], mixes_styles: Bool) -> Guess {
 
   winner = votes.max_by(vote => counts.get(vote) else 0) else return :missing
   is_agreed = 4 * (counts.get(winner) else 0) >= 3 * votes.size
-  if is_agreed and not mixes_styles { :clear(winner) } else { :mixed(winner) }
+  is_too_wide = winner is :spaces(count) and count > max_clear_spaces
+  if is_agreed and not mixes_styles and not is_too_wide { :clear(winner) } else { :mixed(winner) }
 }

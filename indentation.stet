@@ -26,7 +26,8 @@ pub type Style = columns.Style
 pub type Unit = guessing.Unit
 
 // What a text shows of its unit:
-// - `:clear(unit)` if at least three quarters of the evidence agrees, and the styles aren't mixed.
+// - `:clear(unit)` if at least three quarters of the evidence agrees on a tab or on at most 8
+//   spaces, and the styles aren't mixed.
 // - `:mixed(unit)` otherwise, with the unit that has the most evidence.
 // - `:missing` if there's no evidence at all.
 pub type Guess = guessing.Guess
