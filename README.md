@@ -111,6 +111,8 @@ a byte order mark.
 - A text that has a body gets a `:clear` guess if it's indented only with tabs, or only with spaces
   and always by the same step of up to 8. If that step is wider, it's the unit of a `:mixed` guess.
 - A `:clear` guess is a tab or from 1 to 8 spaces.
+- Putting one letter in place of another never changes the guess. A letter here is one in ASCII, or
+  any code point outside ASCII but the byte order mark.
 - Every call ends, no index is out of range, and no column overflows.
 
 The claims are on the calls themselves, in [indentation.stet](indentation.stet) and

@@ -5,13 +5,13 @@ import ./columns { is_indent }
 
 const whitespace = ascii_set(" \t")
 
-spec fn opens(byte: u8) -> Bool { byte is '(' | '[' | '{' }
+pub spec fn opens(byte: u8) -> Bool { byte is '(' | '[' | '{' }
 
 spec fn closes(byte: u8) -> Bool { byte is ')' | ']' | '}' }
 
 // How many brackets are open at the end of `line`. A closing bracket closes one of any kind, and
 // does nothing if none is open.
-spec fn depth(line: [u8]) -> Int {
+pub spec fn depth(line: [u8]) -> Int {
   claim result >= 0
 
   last = line.last() else return 0
@@ -19,7 +19,7 @@ spec fn depth(line: [u8]) -> Int {
   if opens(last) { before + 1 } else if closes(last) { max(before - 1, 0) } else { before }
 }
 
-spec fn ends_with_opening(line: [u8]) -> Bool {
+pub spec fn ends_with_opening(line: [u8]) -> Bool {
   any at in 0..line.size { opens(line[at]) and is_indent(line[at + 1..]) }
 }
 

@@ -5,6 +5,7 @@ import ./brackets { heads_a_block }
 import ./columns
 import ./evidence { head_of, opens_comment, step_from, vote_of, votes_of }
 import ./indentation { Distance, Style, TabWidth, detect, shift }
+import ./letters { Swap }
 import ./nesting { is_under, parent_of }
 import ./rows { rows_of, starts_of }
 import ./shifting
@@ -96,6 +97,18 @@ pub proof fn only_tabs_are_clear(text: Str, body: Int, tab_width: TabWidth) {
     voter = evidence.voter_for(text, vote, tab_width)
     prove vote_of(text, voter, tab_width) == some(vote)
   }
+}
+
+pub proof fn a_letter_never_changes_the_guess(
+  one: Str,
+  other: Str,
+  swap: Swap,
+  tab_width: TabWidth,
+) {
+  require swap.is_valid() and one.bytes == swap.one() and other.bytes == swap.other()
+  claim detect(one, tab_width) == detect(other, tab_width)
+
+  letters.evidence_is_alike(swap, one, other, tab_width)
 }
 
 // An editor can always indent a whole text, or take off as much as its margin.
