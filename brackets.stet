@@ -5,7 +5,7 @@ import ./columns { is_indent }
 
 const whitespace = ascii_set(" \t")
 
-pub spec fn opens(byte: u8) -> Bool { byte is '(' | '[' | '{' }
+spec fn opens(byte: u8) -> Bool { byte is '(' | '[' | '{' }
 
 spec fn closes(byte: u8) -> Bool { byte is ')' | ']' | '}' }
 
@@ -19,7 +19,7 @@ pub spec fn depth(line: [u8]) -> Int {
   if opens(last) { before + 1 } else if closes(last) { max(before - 1, 0) } else { before }
 }
 
-pub spec fn ends_with_opening(line: [u8]) -> Bool {
+spec fn ends_with_opening(line: [u8]) -> Bool {
   any at in 0..line.size { opens(line[at]) and is_indent(line[at + 1..]) }
 }
 

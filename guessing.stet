@@ -105,6 +105,7 @@ pub fn guess(layout: Layout, tab_width: TabWidth) -> Guess {
       is_evidence(text, done, tab_width) and rows_of(text)[done].indent.starts_with(" ")
     }
 
+    // This line's vote goes in front of the later ones.
     prove range_list(at, shapes.size) == [at] + range_list(at + 1, shapes.size)
     line = layout.lines[at]
     if line.is_blank() { continue }
@@ -162,7 +163,6 @@ fn Shape.seek(edit self, column: Int, tab_width: TabWidth) -> Int? {
   }
 
   while @cursor.at < @content.size {
-    invariant @has_counted(tab_width) and @cursor.column < column
     decreases @content.size - @cursor.at
 
     next = columns.advance_in_content(@cursor.column, @content[@cursor.at], tab_width)

@@ -3,9 +3,9 @@
 
 part proofs/letters
 
-import ./brackets { depth, ends_with_opening, is_anchor, opens }
+import ./brackets { depth, is_anchor }
 import ./columns { TabWidth, column_after, column_reached, is_continuation, is_whitespace }
-import ./evidence { follows_anchor, head_of, is_evidence, opens_comment, vote_of }
+import ./evidence { follows_anchor, is_evidence, opens_comment, vote_of }
 import ./nesting
 import ./rows {
   Row, content_end, has_mark_at, indent_size, preamble_size, row_size, rows_of, split,

@@ -3,30 +3,38 @@
 part of letters
 
 // Any part of a letter leaves the brackets as they were, and is in the letter's one column.
-proof fn letter_is_one_column(before: [u8], letter: [u8], size: Int, start: Int, width: TabWidth) {
+proof fn letter_is_one_column(
+  before: [u8],
+  letter: [u8],
+  size: Int,
+  start: Int,
+  tab_width: TabWidth,
+) {
   require is_letter(letter) and 1 <= size <= letter.size
   decreases size
   claim depth(before + letter[..size]) == depth(before)
-  claim column_reached(start, before + letter[..size], width)
-    == column_reached(start, before, width) + 1
+  claim column_reached(start, before + letter[..size], tab_width)
+    == column_reached(start, before, tab_width) + 1
 
-  if size > 1 { letter_is_one_column(before, letter, size - 1, start, width) }
+  if size > 1 {
+    letter_is_one_column(before, letter, size - 1, start, tab_width)
+  }
 }
 
-proof fn rest_is_alike(swap: Swap, size: Int, start: Int, width: TabWidth) {
+proof fn rest_is_alike(swap: Swap, size: Int, start: Int, tab_width: TabWidth) {
   require swap.is_valid() and 0 <= size <= swap.after.size
   decreases size
 
   spec one = swap.before + swap.letter + swap.after[..size]
   spec other = swap.before + swap.replacement + swap.after[..size]
   claim depth(one) == depth(other)
-  claim column_reached(start, one, width) == column_reached(start, other, width)
+  claim column_reached(start, one, tab_width) == column_reached(start, other, tab_width)
 
   if size > 0 {
-    rest_is_alike(swap, size - 1, start, width)
+    rest_is_alike(swap, size - 1, start, tab_width)
   } else {
-    letter_is_one_column(swap.before, swap.letter, swap.letter.size, start, width)
-    letter_is_one_column(swap.before, swap.replacement, swap.replacement.size, start, width)
+    letter_is_one_column(swap.before, swap.letter, swap.letter.size, start, tab_width)
+    letter_is_one_column(swap.before, swap.replacement, swap.replacement.size, start, tab_width)
   }
 }
 
@@ -41,74 +49,48 @@ spec fn Swap.moved(self, end: Int) -> Int {
   }
 }
 
-proof fn start_is_alike(swap: Swap, end: Int, start: Int, width: TabWidth) {
+proof fn start_is_alike(swap: Swap, end: Int, start: Int, tab_width: TabWidth) {
   require swap.is_valid() and 0 <= end <= swap.one().size
 
   spec one = swap.one()[..end]
   spec other = swap.other()[..swap.moved(end)]
   claim depth(one) == depth(other)
   claim if not (swap.before.size < end < swap.before.size + swap.letter.size) {
-    column_reached(start, one, width) == column_reached(start, other, width)
+    column_reached(start, one, tab_width) == column_reached(start, other, tab_width)
   }
 
   size = end - swap.before.size
   if size >= swap.letter.size {
-    rest_is_alike(swap, size - swap.letter.size, start, width)
-    prove one == swap.before + swap.letter + swap.after[..size - swap.letter.size]
-    prove other == swap.before + swap.replacement + swap.after[..size - swap.letter.size]
-  } else if size > 0 {
-    letter_is_one_column(swap.before, swap.letter, size, start, width)
-    prove one == swap.before + swap.letter[..size]
-    prove other == swap.before
-  } else {
-    prove one == other
+    rest_is_alike(swap, size - swap.letter.size, start, tab_width)
   }
 }
 
-proof fn last_bracket_stays(swap: Swap) {
-  require swap.is_valid() and ends_with_opening(swap.one())
-  claim ends_with_opening(swap.other())
-
-  one = swap.one()
-  other = swap.other()
-  prove every at in 0..one.size {
-    if opens(one[at]) and columns.is_indent(one[at + 1..]) { ends_with_opening(other) }
-  } by {
-    prove not is_whitespace(one[swap.before.size]) and not opens(one[swap.before.size])
-    prove at >= swap.before.size + swap.letter.size
-    prove other[swap.moved(at)] == one[at] and other[swap.moved(at) + 1..] == one[at + 1..]
-  }
-}
-
-proof fn anchor_stays(swap: Swap, at: Int, start: Int, width: TabWidth) {
+proof fn anchor_stays(swap: Swap, at: Int, start: Int, tab_width: TabWidth) {
   require swap.is_valid() and is_anchor(swap.one(), at)
   claim is_anchor(swap.other(), swap.moved(at))
-  claim column_reached(start, swap.one()[..at], width)
-    == column_reached(start, swap.other()[..swap.moved(at)], width)
+  claim column_reached(start, swap.one()[..at], tab_width)
+    == column_reached(start, swap.other()[..swap.moved(at)], tab_width)
 
   other = swap.other()
-  prove at < swap.before.size or at >= swap.before.size + swap.letter.size
-  start_is_alike(swap, at, start, width)
-  if ends_with_opening(other) { last_bracket_stays(swap.undone()) }
+  start_is_alike(swap, at, start, tab_width)
   prove every end in swap.moved(at) + 1..=other.size {
     depth(other[..end]) > depth(other[..swap.moved(at)])
   } by {
-    start_is_alike(swap.undone(), end, start, width)
-    prove at < swap.undone().moved(end) <= swap.one().size
-    prove depth(swap.one()[..swap.undone().moved(end)]) > depth(swap.one()[..at])
+    start_is_alike(swap.undone(), end, start, tab_width)
   }
 }
 
-proof fn lined_up_stays(swap: Swap, column: Int, start: Int, width: TabWidth) {
-  require swap.is_valid() and follows_anchor(column, start, swap.one(), width)
-  claim follows_anchor(column, start, swap.other(), width)
+proof fn lined_up_stays(swap: Swap, column: Int, start: Int, tab_width: TabWidth) {
+  require swap.is_valid() and follows_anchor(column, start, swap.one(), tab_width)
+  claim follows_anchor(column, start, swap.other(), tab_width)
 
   prove every at in 0..swap.one().size {
-    if is_anchor(swap.one(), at) and column == column_reached(start, swap.one()[..at], width) + 1 {
-      follows_anchor(column, start, swap.other(), width)
+    if is_anchor(swap.one(), at)
+        and column == column_reached(start, swap.one()[..at], tab_width) + 1 {
+      follows_anchor(column, start, swap.other(), tab_width)
     }
   } by {
-    anchor_stays(swap, at, start, width)
+    anchor_stays(swap, at, start, tab_width)
   }
 }
 
@@ -116,12 +98,6 @@ proof fn comment_stays(swap: Swap) {
   require swap.is_valid()
   claim swap.one().starts_with("/*") == swap.other().starts_with("/*")
   claim if swap.one().contains("*/") { swap.other().contains("*/") }
-
-  if swap.one().find_bytes("*/") is some(at) {
-    prove swap.one()[at] == '*' and swap.one()[at + 1] == '/'
-    prove at + 1 < swap.before.size or at >= swap.before.size + swap.letter.size
-    prove appears_at(swap.other(), "*/", swap.moved(at))
-  }
 }
 
 // Holds if two rows are the same, or differ only in the swap's letter.
@@ -150,6 +126,8 @@ proof fn split_is_alike(swap: Swap) {
   other = swap.other()
   prove not is_whitespace(one[swap.before.size]) and not is_whitespace(other[swap.before.size])
   prove indent_size(one) == indent_size(other) <= swap.before.size
+
+  // The letter is either in a later row, or in the content of this one.
   if content_end(one) < swap.before.size {
     prove content_end(one) == content_end(other)
     prove row_size(one) == row_size(other) <= swap.before.size
@@ -176,16 +154,10 @@ proof fn preamble_is_alike(swap: Swap) {
   claim preamble_size(swap.one()) == preamble_size(swap.other()) <= swap.before.size
 
   one = swap.one()
-  other = swap.other()
   start = indent_size(one)
-  prove not is_whitespace(one[swap.before.size]) and not is_whitespace(other[swap.before.size])
-  prove start == indent_size(other) <= swap.before.size
-  prove has_mark_at(one, start) == has_mark_at(swap.before, start)
-  prove has_mark_at(other, start) == has_mark_at(swap.before, start)
   if has_mark_at(one, start) {
     rest = Swap { ..swap, before: swap.before[start + 3..] }
     preamble_is_alike(rest)
-    prove rest.one() == one[start + 3..] and rest.other() == other[start + 3..]
   }
 }
 
@@ -197,57 +169,55 @@ proof fn rows_are_alike(swap: Swap) {
   size = preamble_size(swap.one())
   rest = Swap { ..swap, before: swap.before[size..] }
   split_is_alike(rest)
-  prove rest.one() == swap.one()[size..] and rest.other() == swap.other()[size..]
 }
 
-proof fn heads_are_alike(swap: Swap, one: Row, other: Row, column: Int, width: TabWidth) {
+proof fn heads_are_alike(swap: Swap, one: Row, other: Row, column: Int, tab_width: TabWidth) {
   require swap.is_valid() and swap.turns(one, other)
 
-  spec start = column_after(one.indent, width)
+  spec start = column_after(one.indent, tab_width)
   claim opens_comment(one.content) == opens_comment(other.content)
-  claim follows_anchor(column, start, one.content, width)
-    == follows_anchor(column, start, other.content, width)
+  claim follows_anchor(column, start, one.content, tab_width)
+    == follows_anchor(column, start, other.content, tab_width)
 
   places = range_list(0, one.content.size)
   if places.find_where(at => swap.turns_at(one.content, other.content, at)) is some(at) {
     inner = Swap { ..swap, before: one.content[..at], after: one.content[at + swap.letter.size..] }
-    prove inner.one() == one.content and inner.other() == other.content
     comment_stays(inner)
     comment_stays(inner.undone())
-    if follows_anchor(column, start, one.content, width) {
-      lined_up_stays(inner, column, start, width)
+    if follows_anchor(column, start, one.content, tab_width) {
+      lined_up_stays(inner, column, start, tab_width)
     }
 
-    if follows_anchor(column, start, other.content, width) {
-      lined_up_stays(inner.undone(), column, start, width)
+    if follows_anchor(column, start, other.content, tab_width) {
+      lined_up_stays(inner.undone(), column, start, tab_width)
     }
   }
 }
 
-proof fn line_is_alike(swap: Swap, one: Str, other: Str, line: Int, width: TabWidth) {
+proof fn line_is_alike(swap: Swap, one: Str, other: Str, line: Int, tab_width: TabWidth) {
   require swap.is_valid() and swap.turns_all(rows_of(one), rows_of(other))
   require 0 <= line < rows_of(one).size
-  claim is_evidence(one, line, width) == is_evidence(other, line, width)
-  claim vote_of(one, line, width) == vote_of(other, line, width)
+  claim is_evidence(one, line, tab_width) == is_evidence(other, line, tab_width)
+  claim vote_of(one, line, tab_width) == vote_of(other, line, tab_width)
 
-  prove rows.starts_of(one, width) == rows.starts_of(other, width)
+  prove rows.starts_of(one, tab_width) == rows.starts_of(other, tab_width)
 
-  if nesting.parent_of(rows.starts_of(one, width), line) is some(at) {
-    column = column_after(rows_of(one)[line].indent, width)
-    heads_are_alike(swap, rows_of(one)[at], rows_of(other)[at], column, width)
+  if nesting.parent_of(rows.starts_of(one, tab_width), line) is some(at) {
+    column = column_after(rows_of(one)[line].indent, tab_width)
+    heads_are_alike(swap, rows_of(one)[at], rows_of(other)[at], column, tab_width)
   }
 }
 
-pub proof fn evidence_is_alike(swap: Swap, one: Str, other: Str, width: TabWidth) {
+pub proof fn evidence_is_alike(swap: Swap, one: Str, other: Str, tab_width: TabWidth) {
   require swap.is_valid() and one.bytes == swap.one() and other.bytes == swap.other()
-  claim evidence.votes_of(one, width) == evidence.votes_of(other, width)
-  claim evidence.mixes_styles(one, width) == evidence.mixes_styles(other, width)
+  claim evidence.votes_of(one, tab_width) == evidence.votes_of(other, tab_width)
+  claim evidence.mixes_styles(one, tab_width) == evidence.mixes_styles(other, tab_width)
 
   rows_are_alike(swap)
   prove every line in 0..rows_of(one).size {
-    is_evidence(one, line, width) == is_evidence(other, line, width)
-      and vote_of(one, line, width) == vote_of(other, line, width)
+    is_evidence(one, line, tab_width) == is_evidence(other, line, tab_width)
+      and vote_of(one, line, tab_width) == vote_of(other, line, tab_width)
   } by {
-    line_is_alike(swap, one, other, line, width)
+    line_is_alike(swap, one, other, line, tab_width)
   }
 }
