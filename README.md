@@ -43,16 +43,15 @@ its parent may be outside the block.
 - Whitespace is tabs and spaces. A tab goes to the next multiple of the tab width, from 1 to 16,384.
 - A line with only whitespace is blank. No call changes it, and it doesn't affect a margin, a parent
   or a guess.
-- A byte order mark at the start stays in front of the first line's indentation. So does one with
-  only whitespace or other marks before it. That whitespace never changes and takes up no columns,
-  so the line counts as less indented than it looks. A mark anywhere else is ordinary content.
+- A byte order mark at the start stays in front of the first line's indentation, and takes up no
+  columns. So does one with only whitespace or other marks before it. A mark anywhere else is
+  ordinary content.
 
 ## How the unit is guessed
 A line with a parent votes for a tab if its indentation has more tabs than its parent's, and
 otherwise for as many spaces as it's indented beyond its parent. A line with no parent votes only if
-it's indented with a tab. A line is ignored if its parent *opens a comment*, which means that it
-begins with `/*` and has no `*/` anywhere. So is a line that's *lined up*, which takes all three of
-these:
+it's indented with a tab. A line is ignored if its parent *opens a comment* (see "Limits"). So is a
+line that's *lined up*, which takes all three of these:
 - The line starts in the next column after an opening bracket in its parent. The brackets are `(`,
   `[` and `{`. A bracket's column is counted from the start of its own line. Each character (a
   Unicode code point) is one column, and a tab goes to the next tab stop wherever it is.
@@ -72,7 +71,7 @@ if (a &&
 }
 ```
 
-The guess is `:missing` if there are no votes. It's `:clear` if a tab, or a unit of at most 8 spaces,
+The guess is `:missing` if there are no votes. It's `:clear` if a tab or a unit of at most 8 spaces
 has at least three quarters of them, unless among the lines that aren't ignored, some indentation
 has a tab and some begins with a space. Otherwise it's `:mixed`, with the unit that has the most
 votes.
@@ -81,10 +80,19 @@ So `:clear` says that the votes agree, and one vote is enough. A wider step vote
 but is never clear. If a text's only indented line is a title that's centered in column 24, the
 guess is `:mixed(:spaces(24))`.
 
+## Limits
+- A wide or combining character is one column, whatever an editor shows. So under `名前(x,` a line is
+  lined up at 3 spaces, and at 5 it votes.
+- Only a line that begins with `/*` and has no `*/` opens a comment. So ` * c` under `x; /* a` votes
+  for 1 space.
+- A comment after an opening bracket can make a body look lined up, and an ignored line doesn't mix
+  the styles. So at width 8, a tab under `if (a) { // x` leaves a text of spaces clear.
+- Whitespace before a byte order mark isn't indentation. It never changes and takes up no columns,
+  so the first line counts as less indented than it looks.
+
 ## What's proved
 These hold for every text and tab width, in any call that doesn't run out of memory. Columns and
-parents are as "How a text is read" gives them, which isn't how they look if whitespace comes before
-a byte order mark.
+parents are as this page gives them, which isn't always how they look.
 - Converting, stripping and shifting change nothing but the indentation of non-blank lines, and
   every line keeps its parent.
 - Converting keeps each non-blank line's column, and writes it in the style that was asked for.
@@ -125,7 +133,7 @@ proof says that a guess is the unit that the text's author meant.
   plain model that shares no code with them.
 - A unit's `style()` and `width(tab_width)`, the wording of a refusal, and the demo.
 - Speed and memory, which grow in step with the text and the result. By hand, each call took under
-  a second and 500 MB on 100 MB of source code. Each line costs up to about 120 bytes, so 10 MB of
+  a second and 500 MB on 100 MB of source code. Each line costs up to about 140 bytes, so 10 MB of
   nothing but line endings takes over 1 GB.
 
 ## What's checked at run time

@@ -206,6 +206,11 @@ test "a line opens a comment only if it begins with one, and has no end of one a
   expect detect("for f in src/*; do\n  echo\ndone", 4) == :clear(:spaces(2))
 }
 
+test "the guess has its limits around comments" {
+  expect detect("x; /* a\n * c\n */\n", 4) == :clear(:spaces(1))
+  expect detect("def f():\n    x\nif (a) \{ // x\n\tb\n}\n", 8) == :clear(:spaces(4))
+}
+
 test "a line that's ignored doesn't mix the styles" {
   expect detect("a\n\tb\nf(c,\n  d)", 4) == :clear(:tab)
   expect detect("a\n  b\n/* c\n\td */", 4) == :clear(:spaces(2))
