@@ -17,6 +17,10 @@ None.
    with an opening one, unless that line opens a comment.
 8. Putting one letter in place of another, accented or not, never changes the guess.
 9. A clear guess is a tab or at most 8 spaces.
+10. After a fit, a line that was one old unit beyond its parent is one new unit beyond it, unless
+    that parent opens a comment.
+11. Fitting a text at its own margin, with the same old and new unit, is never refused and leaves
+    every line in its column.
 
 ## Other rules
 - Stripping a margin keeps the rest of a line's indentation as it was written, when that still has
@@ -25,3 +29,6 @@ None.
 - A refusal names the first line at fault. If a shift would both pass the left edge and change a
   parent, it's refused for the edge.
 - In a guess, a tie goes to the unit that comes first in the text.
+- A fit rewrites every non-blank line's indentation, even if the line stays in its column.
+- A fit that's refused for a mixed guess carries the guess's unit as it is, even if that's more than
+  the 16,384 spaces that a fit takes.
