@@ -1,11 +1,11 @@
 // Guesses a text's indent unit. Each indented line votes for a unit, and the votes are counted.
 
-import ./brackets
-import ./columns { Style, TabWidth, column_reached }
+import ./alignment { Shape, is_alignment, shape_of }
+import ./columns { Style, TabWidth }
 import ./evidence { is_evidence, tabs_in, vote_of }
-import ./layout { Layout, Line }
+import ./layout { Layout }
 import ./nesting
-import ./rows { Row, rows_of }
+import ./rows { rows_of }
 
 // A wider step is more likely a centered title or a continued line than a level of indentation.
 const max_clear_spaces = 8
@@ -28,51 +28,6 @@ pub fn Unit.width(self, tab_width: TabWidth) -> Int {
 }
 
 pub type Guess = clear(Unit) | mixed(Unit) | missing
-
-// What a vote needs to know of a line. It's worked out once, since a long line can have many
-// children. Few lines need their anchors, so those aren't found until a child asks.
-type Shape {
-  column: Int,
-  tabs: Int,
-  content: Str,
-  opens_comment: Bool,
-  anchors: Box<List<Bool>>?,
-  cursor: Cursor,
-}
-  claim if @anchors is some(found) { brackets.are_anchors(@content, found) }
-
-// How far a line's columns have been counted: the first `at` bytes of its content reach `column`.
-type Cursor { at: Int, column: Int }
-
-spec fn Shape.has_counted(self, tab_width: TabWidth) -> Bool {
-  0 <= @cursor.at <= @content.size
-    and @cursor.column == column_reached(@column, @content.bytes[..@cursor.at], tab_width)
-}
-
-spec fn Shape.describes(self, row: Row, tab_width: TabWidth) -> Bool {
-  @column == columns.column_after(row.indent, tab_width)
-    and @tabs == tabs_in(row)
-    and @content.bytes == row.content
-    and @opens_comment == evidence.opens_comment(row.content)
-    and @has_counted(tab_width)
-}
-
-fn shape_of(line: Line, tab_width: TabWidth) -> Shape {
-  claim result.cursor.column == result.column
-  claim result.describes(line.row(), tab_width) by {
-    evidence.one_byte_is_counted(line.indent, '\t')
-  }
-
-  column = columns.width(line.indent, tab_width)
-  Shape {
-    column,
-    tabs: line.indent.count("\t"),
-    content: line.content,
-    opens_comment: line.content.starts_with("/*") and not line.content.contains("*/"),
-    anchors: none,
-    cursor: Cursor { at: 0, column },
-  }
-}
 
 pub fn guess(layout: Layout, tab_width: TabWidth) -> Guess {
   spec text = layout.source
@@ -126,51 +81,6 @@ pub fn guess(layout: Layout, tab_width: TabWidth) -> Guess {
 
   votes.reverse()
   verdict(votes, any_has_tab and any_begins_with_space)
-}
-
-// Says whether a child of `head` that starts in `column` is just lined up with it, inside a comment
-// or after an open bracket. Counting those makes most C headers look indented by 3.
-fn is_alignment(edit head: Shape, column: Int, tab_width: TabWidth) -> Bool {
-  proved require head.has_counted(tab_width)
-  proved require 0 <= head.column and head.cursor.column < column <= columns.max_column
-  claim if brackets.heads_a_block(head.content) and not head.opens_comment { not result }
-  claim result
-    == (head.opens_comment or evidence.follows_anchor(column, head.column, head.content, tab_width))
-  claim identical(head, Shape { ..old head, anchors: head.anchors, cursor: head.cursor })
-  claim head.has_counted(tab_width) and head.cursor.column < column
-
-  if head.opens_comment { return true }
-  proof columns.reach_only_grows(head.column, head.content, tab_width)
-  at = head.seek(column, tab_width) else return false
-  if not brackets.is_opening(head.content[at]) { return false }
-
-  if head.anchors is none { head.anchors = Box.of(brackets.anchors(head.content)) }
-  head.anchors is some(anchors) and anchors[at]
-}
-
-// Moves the cursor to the character just before `column`, and returns where that is in the content.
-// It's none if the line ends sooner.
-fn Shape.seek(edit self, column: Int, tab_width: TabWidth) -> Int? {
-  proved require @has_counted(tab_width)
-  proved require 0 <= @column and @cursor.column < column <= columns.max_column
-  claim identical(self, Shape { ..old self, cursor: @cursor })
-  claim @has_counted(tab_width) and @cursor.column < column
-  claim match result {
-    some(at) => at == @cursor.at
-      and at < @content.size
-      and column_reached(@column, @content.bytes[..at + 1], tab_width) >= column
-    none => @cursor.at == @content.size
-  }
-
-  while @cursor.at < @content.size {
-    decreases @content.size - @cursor.at
-
-    next = columns.advance_in_content(@cursor.column, @content[@cursor.at], tab_width)
-    if next >= column { return @cursor.at }
-    @cursor = Cursor { at: @cursor.at + 1, column: next }
-  }
-
-  none
 }
 
 // The unit with the most votes wins, and of several that tie, the one that was seen first.
