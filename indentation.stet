@@ -1,4 +1,5 @@
-// Detects a text's indent unit, strips margins, shifts blocks and converts between tabs and spaces.
+// Detects a text's indent unit, strips margins, shifts blocks, converts between tabs and spaces and
+// fits a text to another unit.
 //
 // Only the tabs and spaces at the start of a line ever change, and blank lines are left as they
 // are. Lines end with LF, CR LF or CR. Lines and columns are counted from 0.
@@ -9,6 +10,7 @@ must only panic explicitly
 
 import ./columns { is_written_in }
 import ./evidence
+import ./fitting
 import ./guessing
 import ./layout { Layout }
 import ./nesting { nest_alike }
@@ -44,6 +46,15 @@ pub type Distance = shifting.Distance
 
 // Why a shift was refused: `:no_such_block`, `:past_left_edge(line)` or `:changes_parent(line)`.
 pub type Refusal = shifting.Refusal
+
+// A unit that a fit takes, which is `:tab` or from 1 to 16,384 spaces.
+pub type FitUnit = fitting.FitUnit
+
+// Where a fit puts the least indented lines, from column 0 to 2^48.
+pub type Column = fitting.Column
+
+// Why a fit was refused: `:mixed_guess(unit)` or `:changes_parent(line)`.
+pub type FitRefusal = fitting.Refusal
 
 // Guesses the text's indent unit, from how far its lines are indented beyond their parents.
 pub fn detect(text: Str, tab_width: TabWidth) -> Guess {
@@ -175,4 +186,25 @@ pub fn shift(text: Str, block: Block, distance: Distance, style: Style, tab_widt
       layout.lines[at].indent
     }
   }))
+}
+
+// Re-indents the text by `new_unit`, with its least indented lines in column `target`. The old unit
+// is guessed unless it's given. It's refused if that guess is mixed, or if any line's parent would
+// change.
+pub fn fit(
+  text: Str,
+  new_unit: FitUnit,
+  target: Column,
+  tab_width: TabWidth,
+  old_unit: FitUnit? = none,
+) -> Text fails FitRefusal {
+  layout = Layout.of(text)
+  plan = fitting.Plan {
+    old_unit: old_unit else fitting.guessed_unit(layout, tab_width),
+    new_unit,
+    target,
+    tab_width,
+  }
+
+  layout.with_indents(fitting.indents(layout, plan))
 }

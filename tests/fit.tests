@@ -1,0 +1,70 @@
+// Examples of fitting a text to another unit.
+
+import indentation { Column, FitRefusal, FitUnit, Unit, fit }
+
+test "each level becomes the new unit, and the least indented lines start at the target" {
+  expect fit("    if a:\r\n      b\r\n  \r\n      if c:\r\n        d", :spaces(4), 8, 4)
+    == "        if a:\r\n            b\r\n  \r\n            if c:\r\n                d"
+}
+
+test "a line with no parent has its step counted from the margin" {
+  expect fit("\u{feff}\t\tb\n\tc\n\t\td\n", :spaces(2), 0, 4) == "\u{feff}  b\nc\n  d\n"
+  expect fit("     a\n    b\n c", :tab, 4, 4, :spaces(2)) == "\t\t\ta\n\t   b\n\tc"
+}
+
+test "a text with only blank lines comes back unchanged, however far the target is" {
+  text = each("", " \t\n")
+  expect fit(text, :spaces(2), each(4, 1 << 48), 4) == text
+}
+
+test "a level is written as a tab only if no space comes before it" {
+  expect fit("a\n  b\n", :tab, 6, 4) == "\t  a\n\t      b\n"
+  expect fit("a\n  b\n     c\n       d\n  e", :tab, 0, 4, :spaces(2))
+    == "a\n\tb\n\t   c\n\t       d\n\te"
+}
+
+test "a step that isn't made of levels is spaces, even if it's as wide as a tab" {
+  expect fit("a\n\tb", :tab, 0, 4, :spaces(3)) == "a\n    b"
+}
+
+test "a mixed guess is refused with its unit, and a unit that's given is used" {
+  text = "def f(\n        a):\n    return a +\n           b\n"
+  expect fit(text, :spaces(2), 0, 4) fails :mixed_guess(:spaces(8))
+  expect fit(text, :spaces(2), 0, 4, :spaces(4)) == "def f(\n    a):\n  return a +\n         b\n"
+}
+
+test "a unit that's given is used even if the guess is clear" {
+  expect fit("a\n    b", :spaces(3), 0, 4) == "a\n   b"
+  expect fit("a\n    b", :spaces(3), 0, 4, :spaces(2)) == "a\n      b"
+  expect fit("a\n    b", :spaces(3), 0, 2, :tab) == "a\n      b"
+}
+
+test "a mixed guess can carry a unit that's too wide to fit from" {
+  expect fit("a\n" + " ".repeat(20_000) + "b", :tab, 0, 4) fails :mixed_guess(:spaces(20_000))
+}
+
+test "with a missing guess, every line keeps its step" {
+  expect fit("      a\n  b", :tab, 4, 4) == "\t    a\n\tb"
+}
+
+test "a fit is refused for the first line whose parent would change" {
+  expect fit("a\n   b\n  c\nd\n   e\n  f", :spaces(4), 0, 4, :spaces(2)) fails :changes_parent(2)
+  expect fit("   a\n\n  b\nc", :spaces(4), 0, 4, :spaces(2)) fails :changes_parent(2)
+
+  // Siblings may end up in the same column.
+  expect fit("a\n   b\n  c", :spaces(3), 0, 4, :spaces(2)) == "a\n   b\n   c"
+}
+
+test "a fit's refusal says what's wrong" {
+  expect "{FitRefusal.mixed_guess(:tab)}" == "the text's unit is unclear, and may be a tab"
+  expect "{FitRefusal.mixed_guess(:spaces(1))}" == "the text's unit is unclear, and may be 1 space"
+  expect "{FitRefusal.mixed_guess(:spaces(8))}" == "the text's unit is unclear, and may be 8 spaces"
+  expect "{FitRefusal.changes_parent(2)}" == "the line at index 2 would change its parent"
+}
+
+test "a unit and a column can be checked before they're passed" {
+  expect FitUnit.of(Unit.spaces(each(Int.min_value(), 0, 16_385))) is none
+  expect FitUnit.of(each(Unit.tab, :spaces(1), :spaces(16_384))) is not none
+  expect Column.of(each(-1, (1 << 48) + 1)) is none
+  expect Column.of(each(0, 1 << 48)) is not none
+}
