@@ -68,6 +68,14 @@ pub fn advance_in_content(column: Int, byte: u8, tab_width: TabWidth) -> Int {
   if byte is 0x80..=0xbf { column } else { advance(column, byte, tab_width) }
 }
 
+// Returns how many columns `content` takes up before its first tab, or in all if it has none.
+pub fn width_before_tab(content: Str) -> Int {
+  content.bytes[..content.bytes.find_or_end('\t')].count(byte => byte is not 0x80..=0xbf)
+}
+
+// Returns the column that a tab in `column` goes to.
+pub fn next_stop(column: Int, tab_width: TabWidth) -> Int { (column / tab_width + 1) * tab_width }
+
 // Returns the indentation that reaches `column`.
 pub fn spelled(column: Int, style: Style, tab_width: TabWidth) -> Text {
   require column >= 0

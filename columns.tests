@@ -21,3 +21,8 @@ test "indentation reaches the column that it was written for" (
 ) {
   expect width(spelled(column, style, tab_width), tab_width) == column
 }
+
+test "each character before the first tab is a column" {
+  expect width_before_tab("é名 a\tb\tc") == 4
+  expect width_before_tab("é(") == 2
+}

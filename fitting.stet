@@ -1,6 +1,7 @@
 // Decides where a fit puts each line and how its indentation is written, or why it's refused.
 
-import ./columns { TabWidth, max_column }
+import ./alignment { Shape, is_alignment, shape_of }
+import ./columns { TabWidth, max_column, next_stop }
 import ./guessing { Unit }
 import ./layout { Layout }
 import ./nesting
@@ -29,7 +30,12 @@ Refusal is Shown {
 pub data Plan { old_unit: FitUnit?, new_unit: FitUnit, target: Column, tab_width: TabWidth }
 
 // How far a line starts beyond its parent, or beyond the margin if it has none.
-pub type Step = levels(Int) | columns(Int)
+type Step = levels(Int) | columns(Int) | past_tab(PastTab)
+
+// A line that's lined up after a bracket with a tab before it. The parent's first tab comes `lead`
+// columns into its content, and the line starts `rest` columns beyond that tab's stop. Wherever the
+// parent goes, neither number changes.
+data PastTab { lead: Int, rest: Int }
 
 // Returns the old unit of a text whose caller didn't give one.
 pub fn guessed_unit(layout: Layout, tab_width: TabWidth) -> FitUnit? fails Refusal {
@@ -44,7 +50,7 @@ pub fn guessed_unit(layout: Layout, tab_width: TabWidth) -> FitUnit? fails Refus
 pub fn indents(layout: Layout, plan: Plan) -> List<Text> fails Refusal {
   starts = layout.columns(plan.tab_width)
   parents = nesting.parents(starts)
-  steps = steps_of(starts, parents, plan)
+  steps = steps_of(layout, starts, parents, plan)
   moved = placed(parents, steps, plan)
 
   // This comes before anything is written, since a short text can have a huge result.
@@ -57,13 +63,35 @@ pub fn indents(layout: Layout, plan: Plan) -> List<Text> fails Refusal {
 }
 
 // Returns each line's step, or none for a blank line.
-fn steps_of(starts: [Int?], parents: [Int?], plan: Plan) -> List<Step?> {
+fn steps_of(layout: Layout, starts: [Int?], parents: [Int?], plan: Plan) -> List<Step?> {
   margin = nesting.margin(starts)
-  List.filled_by(starts.size, at => {
-    column = try starts[at]
-    base = if parents[at] is some(above) { try starts[above] } else { margin }
-    measured(column - base, plan)
-  })
+  leads = layout.lines.map(line => columns.width_before_tab(line.content))
+  var shapes = layout.lines.map(line => shape_of(line, plan.tab_width))
+  var steps = List<Step?>.filled(starts.size, none)
+
+  // As in the guess, going up from the last line counts a parent's columns just once.
+  for at, parent in reverse parents {
+    column = starts[at] else continue
+    steps[at] = match parent {
+      some(above) => step_under(edit shapes[above], leads[above], column, plan)
+      none => measured(column - margin, plan)
+    }
+  }
+
+  steps
+}
+
+// The step of a child of `head` that starts in `column`. One level comes before lining up, since a
+// body often starts just after a bracket that's open, and several levels come after it.
+fn step_under(edit head: Shape, lead: Int, column: Int, plan: Plan) -> Step {
+  distance = column - head.column
+  if head.opens_comment { return :columns(distance) }
+  step = measured(distance, plan)
+  if step is :levels(1) or not is_alignment(edit head, column, plan.tab_width) { return step }
+
+  // A bracket with no tab before it moves just as its line does.
+  if distance <= lead { return :columns(distance) }
+  :past_tab(PastTab { lead, rest: column - next_stop(head.column + lead, plan.tab_width) })
 }
 
 // A step is made of levels if the old unit goes into it evenly.
@@ -86,6 +114,7 @@ fn placed(parents: [Int?], steps: [Step?], plan: Plan) -> List<Int?> {
     column = match step {
       :levels(count) => i128(base) + i128(count) * plan.new_unit.width(plan.tab_width)
       :columns(count) => i128(base) + count
+      :past_tab(PastTab { lead, rest }) => i128(next_stop(base + lead, plan.tab_width)) + rest
     }
 
     // Even in the widest tabs, no text can reach this far.

@@ -68,3 +68,49 @@ test "a unit and a column can be checked before they're passed" {
   expect Column.of(each(-1, (1 << 48) + 1)) is none
   expect Column.of(each(0, 1 << 48)) is not none
 }
+
+test "spaces that line up a comment or an argument stay spaces" {
+  expect fit("f() \{\n  /* a\n   * b\n   */\n  call(x,\n       y);\n}\n", :tab, 4, 4)
+    == "\tf() \{\n\t\t/* a\n\t\t * b\n\t\t */\n\t\tcall(x,\n\t\t     y);\n\t}\n"
+}
+
+test "a line under the start of a comment keeps its step, but its own children needn't" {
+  expect fit("/* a\n  b */\n", :spaces(4), 0, 4, :spaces(2)) == "/* a\n  b */\n"
+  expect fit("/* a\n\tb\n\t\tc */", :tab, 0, 4, :tab) == "/* a\n    b\n        c */"
+  expect fit("/* a\n  b\n    c */", :spaces(4), 0, 4, :spaces(2)) == "/* a\n  b\n      c */"
+
+  // Not even a bracket moves it.
+  expect fit("/*\t(a\n     b", :spaces(2), 2, 4) == "  /*\t(a\n       b"
+}
+
+test "a lined-up line whose step is one old unit is taken for a level" {
+  text = "if (a and\n    b):\n    c\n"
+  expect fit(text, :spaces(2), 0, 4, :spaces(4)) == "if (a and\n  b):\n  c\n"
+  expect fit(text, :spaces(2), 0, 4) == text
+}
+
+test "a lined-up line whose step is several old units stays after its bracket" {
+  expect fit("print(a,\n      b)\n", :spaces(4), 0, 4, :spaces(2)) == "print(a,\n      b)\n"
+  expect fit("f(a, g(b,\n       c),\n  d)", :tab, 4, 4, :spaces(1))
+    == "\tf(a, g(b,\n\t       c),\n\t  d)"
+}
+
+test "a body can't pass a lined-up line before it" {
+  text = "if (a &&\n    b) \{\n  c;\n}\n"
+  expect fit(text, :spaces(4), 0, 4) == "if (a &&\n    b) \{\n    c;\n}\n"
+  expect fit(text, :spaces(8), 0, 4) fails :changes_parent(2)
+}
+
+test "a bracket after a tab moves as that tab's stop does" {
+  text = "x\tf(a,\n      b)\n"
+  expect fit(text, :spaces(4), 2, 4) == "  x\tf(a,\n      b)\n"
+  expect fit(text, :spaces(4), 3, 4) == "   x\tf(a,\n          b)\n"
+
+  // The first bracket comes just before the tab, so it moves as its line does.
+  expect fit("é(\tg(\th(a,\n          b),\n      c),\n  d)", :spaces(4), 2, 4)
+    == "  é(\tg(\th(a,\n              b),\n          c),\n    d)"
+}
+
+test "lines inside a multi-line string move like any others" {
+  expect fit("s = '''\n  a\n'''", :spaces(4), 2, 4) == "  s = '''\n      a\n  '''"
+}
