@@ -1,0 +1,184 @@
+// Compares fitting with a plain model, and checks the rules that a fit must keep. The model is
+// written from the ticket's words, and shares no code with the package. It takes the guess from
+// `detect`, which has a model of its own.
+
+import indentation { FitRefusal, Unit }
+
+type Width = Int where 1 <= it <= 5
+type Tabs = Int where 0 <= it <= 2
+type Spaces = Int where 0 <= it <= 9
+type Level = Unit where it is :tab or (it is :spaces(count) and 1 <= count <= 5)
+
+table Piece     | written: Str {
+  letter        | "a"
+  accented      | "é"
+  space         | " "
+  tab           | "\t"
+  opening       | "("
+  closing       | "]"
+  comment_start | "/*"
+  comment_end   | "*/"
+}
+
+type Sketch = (Tabs, Spaces, List<Piece>)
+
+// The content has no whitespace in front.
+data Row { indent: Text, content: Text }
+data Request { old_unit: Level?, new_unit: Level, target: Spaces, tab_width: Width }
+
+fn content_of(pieces: [Piece]) -> Text { pieces.map(piece => piece.written).join("").trim_start() }
+
+fn rows_of(sketches: [Sketch]) -> List<Row> {
+  sketches.map(((tabs, spaces, pieces)) => Row {
+    indent: "\t".repeat(tabs) + " ".repeat(spaces),
+    content: content_of(pieces),
+  })
+}
+
+fn text_of(rows: [Row]) -> Text { rows.map(row => row.indent + row.content).join("\n") }
+
+fn end_of(line: Str, tab_width: Int) -> Int {
+  var column = 0
+  for character in line.chars {
+    column += 1
+    while character == '\t' and column % tab_width != 0 { column += 1 }
+  }
+
+  column
+}
+
+fn width_of(unit: Unit, tab_width: Int) -> Int {
+  if unit is :spaces(count) { count } else { tab_width }
+}
+
+fn parent_of(rows: [Row], line: Int, tab_width: Int) -> Int? {
+  if rows[line].content == "" { return none }
+  column = end_of(rows[line].indent, tab_width)
+  rows[..line].find_last_where(row => row.content != "" and end_of(row.indent, tab_width) < column)
+}
+
+fn opens_comment(head: Row) -> Bool {
+  head.content.starts_with("/*") and not head.content.contains("*/")
+}
+
+// The content up to and including the bracket that a line in `column` is lined up after.
+fn through_bracket(head: Row, column: Int, tab_width: Int) -> Text? {
+  if head.content.trim_end().ends_with("(") { return none }
+  var open = List<Text>()
+  for at, byte in head.content.bytes {
+    if byte == '(' { open.push(head.content[..at + 1]) }
+    if byte == ']' { _ = open.pop() }
+  }
+
+  open.first_where(part => end_of(head.indent + part, tab_width) == column)
+}
+
+fn fitted(rows: [Row], request: Request) -> Text {
+  Request { old_unit, new_unit, target, tab_width } = request
+  old_width: Int? = match (old_unit, indentation.detect(text_of(rows), tab_width)) {
+    (some(unit), _) => width_of(unit, tab_width)
+    (none, :clear(unit)) => width_of(unit, tab_width)
+    (none, :mixed(unit)) => fail FitRefusal.mixed_guess(unit)
+    (none, :missing) => none
+  }
+
+  margin = rows.filter(row => row.content != "").map(row => end_of(row.indent, tab_width)).min()
+  var after = copy rows
+  for line, row in rows {
+    if row.content == "" { continue }
+    column = end_of(row.indent, tab_width)
+    var step = column - (margin else 0), base = " ".repeat(target)
+    var is_in_comment = false, bracket: Text? = none
+    if new_unit is :tab { base = base.replace(" ".repeat(tab_width), "\t") }
+    if parent_of(rows, line, tab_width) is some(parent) {
+      step = column - end_of(rows[parent].indent, tab_width)
+      base = after[parent].indent
+      is_in_comment = opens_comment(rows[parent])
+      bracket = through_bracket(rows[parent], column, tab_width)
+    }
+
+    level = if new_unit is :tab and not base.has(' ') {
+      "\t"
+    } else {
+      " ".repeat(width_of(new_unit, tab_width))
+    }
+
+    after[line].indent = base
+      + if is_in_comment {
+        " ".repeat(step)
+      } else if old_width == step {
+        level
+      } else if bracket is some(part) {
+        " ".repeat(end_of(base + part, tab_width) - end_of(base, tab_width))
+      } else if old_width is some(width) and step % width == 0 {
+        level.repeat(step / width)
+      } else {
+        " ".repeat(step)
+      }
+  }
+
+  for line in 0..rows.size {
+    if parent_of(after, line, tab_width) != parent_of(rows, line, tab_width) {
+      fail FitRefusal.changes_parent(line)
+    }
+  }
+
+  text_of(after)
+}
+
+fn expect_same_fit(rows: [Row], request: Request) {
+  Request { old_unit, new_unit, target, tab_width } = request
+  expected = fitted(rows, request) catch refusal { "refused: {refusal}" }
+  actual = indentation.fit(text_of(rows), new_unit, target, tab_width, old_unit) catch refusal {
+    "refused: {refusal}"
+  }
+
+  expect actual == expected
+}
+
+test "fitting agrees with the model" (sketches: List<Sketch>, request: Request) {
+  // A long text is usually refused, so its beginnings are tried too.
+  rows = rows_of(sketches)
+  expect_same_fit(rows, request)
+  for end in 0..min(rows.size, 8) { expect_same_fit(rows[..end], request) }
+}
+
+test "lines at every column under one heading are fitted as in the model" (
+  margin: Spaces,
+  pieces: List<Piece>,
+  request: Request,
+) {
+  head = Row { indent: " ".repeat(margin), content: content_of(pieces.first_items(12)) + "(a" }
+
+  // Each new line is left of those before it, so they're all children of the heading.
+  var rows: List<Row> = [Row { indent: "", content: "a" }, head]
+  for column in reverse margin + 1..=end_of(head.indent + head.content, request.tab_width) {
+    child = Row { indent: " ".repeat(column), content: "b" }
+    rows.push(child)
+    expect_same_fit([head, child], request)
+    expect_same_fit(rows, request)
+  }
+}
+
+test "every fit of three lines in six columns agrees with the model" {
+  content = each("a", "/*", "((\t(a")
+  new_unit: Level = each(:tab, :spaces(1), :spaces(4))
+  for shape in 0..6.pow(3) {
+    rows = List.filled_by(3, line => Row { indent: " ".repeat(shape / 6.pow(line) % 6), content })
+    for target in 0..3 {
+      expect_same_fit(rows, Request { old_unit: none, new_unit, target, tab_width: 3 })
+      expect_same_fit(rows, Request { old_unit: :spaces(2), new_unit, target, tab_width: 3 })
+    }
+  }
+}
+
+test "fitting a text to its own margin and unit moves no line" (
+  sketches: List<Sketch>,
+  unit: Level,
+  tab_width: Width,
+) {
+  text = text_of(rows_of(sketches))
+  same = indentation.fit(text, unit, indentation.margin(text, tab_width), tab_width, unit)
+  expect indentation.convert(same, :spaces, tab_width)
+    == indentation.convert(text, :spaces, tab_width)
+}
