@@ -12,9 +12,9 @@ test "a line with no parent has its step counted from the margin" {
   expect fit("     a\n    b\n c", :tab, 4, 4, :spaces(2)) == "\t\t\ta\n\t   b\n\tc"
 }
 
-test "a text with only blank lines comes back unchanged, however far the target is" {
+test "a text with only blank lines comes back unchanged" {
   text = each("", " \t\n")
-  expect fit(text, :spaces(2), each(4, 1 << 48), 4) == text
+  expect fit(text, :spaces(2), 4, 4) == text
 }
 
 test "a level is written as a tab only if no space comes before it" {
@@ -113,4 +113,38 @@ test "a bracket after a tab moves as that tab's stop does" {
 
 test "lines inside a multi-line string move like any others" {
   expect fit("s = '''\n  a\n'''", :spaces(4), 2, 4) == "  s = '''\n      a\n  '''"
+}
+
+test "the widest units work like any others" {
+  expect fit("a\n  b", :spaces(16_384), 0, 4, :spaces(1)) == "a\n" + " ".repeat(32_768) + "b"
+  expect fit("a\n\t\tb", :tab, 16_384, 16_384, :spaces(16_384)) == "\ta\n\t\t\tb"
+}
+
+// This would run out of time if a fit went over a line once for each of its children.
+test "a very long line can have very many children to fit" {
+  head = each("/*", "(") + "(".repeat(1_000_000) + "\ta\n"
+  text = head + "  a\n".repeat(100_000)
+  expect fit(text, :spaces(4), 0, 4, :spaces(1)) == text
+}
+
+// This would run out of time if a bracket's old or new column were counted again for each child.
+test "a fit counts a very long line's columns once, however far along it its children start" {
+  // The last line would end up under the one before it, which is only found once all are placed.
+  var text = "a\t" + "(".repeat(4_000_000) + "a\n"
+  for tabs in reverse 100..200 {
+    for spaces in reverse 0..200 { text += "\t".repeat(tabs) + " ".repeat(spaces) + "a\n" }
+  }
+
+  expect fit(
+    text + " ".repeat(1_000) + "a",
+    :spaces(16_384),
+    1,
+    16_384,
+    :spaces(1),
+  ) fails :changes_parent(20_001)
+}
+
+test "deep nesting is fitted a line at a time" {
+  narrow = List.filled_by(2_000, depth => " ".repeat(depth) + "a\n").join("")
+  expect fit(narrow, :tab, 0, 4) == narrow.replace(" ", "\t")
 }
