@@ -4,7 +4,7 @@ import indentation
 
 const tab_width = 4
 const file = "def greet(names):\n\tprint(\"Hello\")\n"
-const pasted = "        for name in names:\n            print(name)\n"
+const pasted = "    for name in names:\n      print(name,\n            end=\" \")\n"
 
 fn main() {
   unit = match indentation.detect(file, tab_width) {
@@ -12,10 +12,9 @@ fn main() {
     :missing => :spaces(4)
   }
 
-  // The pasted code loses its old margin, and goes one level in, in the file's own style.
+  // The pasted code goes one level in, and takes on the file's own unit.
   level = unit.width(tab_width)
-  bare = indentation.strip_margin(pasted, tab_width)
-  edited = file + indentation.shift(bare, :all, level, unit.style(), tab_width)
+  edited = file + indentation.fit(pasted, unit, level, tab_width)
   Console.print(edited.replace("\t", "--->"))
 
   // Moving the loop to the left would take it out of the function.

@@ -8,7 +8,8 @@ test "the pasted loop ends up inside the function, and stays there" {
     "def greet(names):",
     "--->print(\"Hello\")",
     "--->for name in names:",
-    "--->--->print(name)",
+    "--->--->print(name,",
+    "--->--->      end=\" \")",
     "",
     "Can't move the loop: the line at index 2 would change its parent",
   ]
