@@ -34,6 +34,11 @@ pub spec fn Shape.describes(self, row: Row, tab_width: TabWidth) -> Bool {
     and @has_counted(tab_width)
 }
 
+// Holds if the two differ only in how much of the line has been read.
+pub spec fn Shape.is_same_line(self, other: Shape) -> Bool {
+  identical(self, Shape { ..other, anchors: @anchors, cursor: @cursor })
+}
+
 pub fn shape_of(line: Line, tab_width: TabWidth) -> Shape {
   claim result.cursor.column == result.column
   claim result.describes(line.row(), tab_width) by {

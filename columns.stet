@@ -45,6 +45,21 @@ pub spec fn column_reached(start: Int, content: [u8], tab_width: TabWidth) -> In
   }
 }
 
+pub spec fn stop_after(column: Int, tab_width: TabWidth) -> Int {
+  (column / tab_width + 1) * tab_width
+}
+
+pub spec fn characters_in(bytes: [u8]) -> Int { bytes.count(byte => not is_continuation(byte)) }
+
+// Where the first tab in `content` is, or its size if it has none.
+pub spec fn first_tab(content: [u8]) -> Int {
+  claim 0 <= result <= content.size
+  claim every at in 0..result { content[at] != '\t' }
+  claim result == content.size or content[result] == '\t'
+
+  content.find_where(byte => byte == '\t') else content.size
+}
+
 pub fn width(indent: Str, tab_width: TabWidth) -> Int {
   claim result == column_after(indent, tab_width)
   claim result <= max_column
@@ -70,11 +85,20 @@ pub fn advance_in_content(column: Int, byte: u8, tab_width: TabWidth) -> Int {
 
 // Returns how many columns `content` takes up before its first tab, or in all if it has none.
 pub fn width_before_tab(content: Str) -> Int {
+  claim result == characters_in(content.bytes[..first_tab(content)])
+  claim 0 <= result <= content.size
+
   content.bytes[..content.bytes.find_or_end('\t')].count(byte => byte is not 0x80..=0xbf)
 }
 
 // Returns the column that a tab in `column` goes to.
-pub fn next_stop(column: Int, tab_width: TabWidth) -> Int { (column / tab_width + 1) * tab_width }
+pub fn next_stop(column: Int, tab_width: TabWidth) -> Int {
+  proved require 0 <= column <= max_column + (1 << 48)
+  claim result == stop_after(column, tab_width)
+  claim column < result <= column + tab_width
+
+  (column / tab_width + 1) * tab_width
+}
 
 // Returns the indentation that reaches `column`.
 pub fn spelled(column: Int, style: Style, tab_width: TabWidth) -> Text {

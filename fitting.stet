@@ -1,10 +1,15 @@
 // Decides where a fit puts each line and how its indentation is written, or why it's refused.
 
+part proofs/fitting
+
 import ./alignment { Shape, is_alignment, shape_of }
 import ./columns { TabWidth, max_column, next_stop }
+import ./evidence
 import ./guessing { Unit }
 import ./layout { Layout }
-import ./nesting
+import ./nesting { nest_alike, parent_of }
+import ./placing { levels_of, wanted }
+import ./rows { rows_of, starts_of }
 
 // A level of spaces can be as wide as a tab can.
 pub type FitUnit = Unit where not (it is :spaces(count) and (count < 1 or count > 16_384))
@@ -39,8 +44,18 @@ data PastTab { lead: Int, rest: Int }
 
 // Returns the old unit of a text whose caller didn't give one.
 pub fn guessed_unit(layout: Layout, tab_width: TabWidth) -> FitUnit? fails Refusal {
+  spec answer = guessing.guess(layout, tab_width)
+  claim fails == (answer is :mixed(_))
+  claim if fails refusal { answer is :mixed(unit) and refusal == :mixed_guess(unit) }
+  claim if succeeds {
+    if answer is :clear(unit) { result is some(found) and found == unit } else { result is none }
+  }
+
   match guessing.guess(layout, tab_width) {
-    :clear(unit) => unit
+    :clear(unit) => {
+      proof evidence.spaces_are_positive(layout.source, unit, tab_width)
+      unit
+    }
     :mixed(unit) => fail :mixed_guess(unit)
     :missing => none
   }
@@ -48,10 +63,33 @@ pub fn guessed_unit(layout: Layout, tab_width: TabWidth) -> FitUnit? fails Refus
 
 // Returns the indentation of each line after the fit. A refusal names the first line at fault.
 pub fn indents(layout: Layout, plan: Plan) -> List<Text> fails Refusal {
+  spec text = layout.source
+  spec before = starts_of(text, plan.tab_width)
+  claim succeeds == nest_alike(before, wanted(text, plan))
+  claim if fails refusal {
+    refusal is :changes_parent(line) and nesting.is_first_change(before, wanted(text, plan), line)
+  }
+
+  claim if succeeds { result.size == before.size }
+  claim if succeeds {
+    every indent in result { columns.is_indent(indent) }
+  }
+
+  claim if succeeds {
+    every at, start in wanted(text, plan) {
+      if start is some(column) { columns.column_after(result[at], plan.tab_width) == column }
+    }
+  }
+
   starts = layout.columns(plan.tab_width)
   parents = nesting.parents(starts)
   steps = steps_of(layout, starts, parents, plan)
   moved = placed(parents, steps, plan)
+  prove every line in 0..moved.size { moved[line] == wanted(text, plan)[line] } by {
+    placed_as_wanted(text, parents, steps, moved, plan, line)
+  }
+
+  prove moved == wanted(text, plan)
 
   // This comes before anything is written, since a short text can have a huge result.
   after = nesting.parents(moved)
@@ -64,6 +102,16 @@ pub fn indents(layout: Layout, plan: Plan) -> List<Text> fails Refusal {
 
 // Returns each line's step, or none for a blank line.
 fn steps_of(layout: Layout, starts: [Int?], parents: [Int?], plan: Plan) -> List<Step?> {
+  spec text = layout.source
+  proved require starts == starts_of(text, plan.tab_width) and parents.size == starts.size
+  proved require every line, parent in parents { parent == parent_of(starts, line) }
+  proved require every start in starts {
+    if start is some(column) { 0 <= column <= max_column }
+  }
+
+  claim result.size == starts.size
+  claim every line, step in result { is_step_of(step, text, line, plan) }
+
   margin = nesting.margin(starts)
   leads = layout.lines.map(line => columns.width_before_tab(line.content))
   var shapes = layout.lines.map(line => shape_of(line, plan.tab_width))
@@ -71,6 +119,15 @@ fn steps_of(layout: Layout, starts: [Int?], parents: [Int?], plan: Plan) -> List
 
   // As in the guess, going up from the last line counts a parent's columns just once.
   for at, parent in reverse parents {
+    invariant shapes.size == starts.size and steps.size == starts.size
+    invariant every i, shape in shapes { shape.describes(rows_of(text)[i], plan.tab_width) }
+    invariant every child in 0..at {
+      if parents[child] is some(above) { shapes[above].cursor.column < shapes[child].column }
+    }
+
+    invariant every left in 0..at { steps[left] is none }
+    invariant every done in at..steps.size { is_step_of(steps[done], text, done, plan) }
+
     column = starts[at] else continue
     steps[at] = match parent {
       some(above) => step_under(edit shapes[above], leads[above], column, plan)
@@ -84,6 +141,26 @@ fn steps_of(layout: Layout, starts: [Int?], parents: [Int?], plan: Plan) -> List
 // The step of a child of `head` that starts in `column`. One level comes before lining up, since a
 // body often starts just after a bracket that's open, and several levels come after it.
 fn step_under(edit head: Shape, lead: Int, column: Int, plan: Plan) -> Step {
+  proved require head.has_counted(plan.tab_width)
+  proved require 0 <= head.column and head.cursor.column < column <= max_column
+  proved require head.opens_comment == evidence.opens_comment(head.content)
+  proved require lead
+    == columns.characters_in(head.content.bytes[..columns.first_tab(head.content)])
+  claim head.is_same_line(old head)
+  claim head.has_counted(plan.tab_width) and head.cursor.column < column
+  claim result.is_sound()
+  claim result.level_count() == placing.levels_under(head.content, head.column, column, plan)
+  claim every base: Int {
+    if base >= 0 {
+      result.reach(base, plan)
+        == placing.column_under(head.content, head.column, column, base, plan)
+    }
+  } by {
+    if base >= 0 {
+      placing.bracket_moves(head.content, head.column, column, base, plan.tab_width)
+    }
+  }
+
   distance = column - head.column
   if head.opens_comment { return :columns(distance) }
   step = measured(distance, plan)
@@ -91,11 +168,18 @@ fn step_under(edit head: Shape, lead: Int, column: Int, plan: Plan) -> Step {
 
   // A bracket with no tab before it moves just as its line does.
   if distance <= lead { return :columns(distance) }
+  proof placing.bracket_moves(head.content, head.column, column, 0, plan.tab_width)
   :past_tab(PastTab { lead, rest: column - next_stop(head.column + lead, plan.tab_width) })
 }
 
 // A step is made of levels if the old unit goes into it evenly.
 fn measured(step: Int, plan: Plan) -> Step {
+  proved require step >= 0
+  claim result.is_sound() and result.level_count() == placing.multiple_of(step, plan)
+  claim result is :levels(_) or result == :columns(step)
+  claim (result is :levels(1))
+    == (plan.old_unit is some(unit) and step == placing.width_of(unit, plan.tab_width))
+
   old_unit = plan.old_unit else return :columns(step)
   width = old_unit.width(plan.tab_width)
   if step % width == 0 { :levels(step / width) } else { :columns(step) }
@@ -103,8 +187,13 @@ fn measured(step: Int, plan: Plan) -> Step {
 
 // Returns each line's new column, or none for a blank line.
 fn placed(parents: [Int?], steps: [Step?], plan: Plan) -> List<Int?> {
+  proved require can_be_placed(parents, steps)
+  claim result.size == steps.size and are_placed(result, parents, steps, plan)
+
   var moved = List<Int?>()
   for at, found in steps {
+    invariant moved.size == at and are_placed(moved, parents, steps, plan)
+
     step = found else {
       moved.push(none)
       continue
@@ -127,32 +216,69 @@ fn placed(parents: [Int?], steps: [Step?], plan: Plan) -> List<Int?> {
 
 // The column that a line is placed from.
 fn new_base(parent: Int?, moved: [Int?], plan: Plan) -> Int {
+  proved require if parent is some(above) { 0 <= above < moved.size }
+  claim result == base_of(parent, moved, plan)
+
   if parent is some(above) and moved[above] is some(column) { column } else { plan.target }
 }
 
 // Each line gets its parent's indentation and then its own step. So spaces that line it up stay
 // spaces, and it stays lined up at any tab width.
 fn written(parents: [Int?], steps: [Step?], moved: [Int?], plan: Plan) -> List<Text> {
+  proved require can_be_placed(parents, steps)
+  proved require moved.size == steps.size and are_placed(moved, parents, steps, plan)
+  claim result.size == moved.size
+  claim every indent in result { columns.is_indent(indent) }
+  claim every at, start in moved {
+    if start is some(column) { columns.column_after(result[at], plan.tab_width) == column }
+  }
+
   var done = List<Text>()
   for at, start in moved {
+    invariant done.size == at
+    invariant every indent in done { columns.is_indent(indent) }
+    invariant every line in 0..at {
+      if moved[line] is some(column) { columns.column_after(done[line], plan.tab_width) == column }
+    }
+
     column = start else {
       done.push("")
       continue
     }
 
-    var indent = match parents[at] {
-      some(above) => copy done[above]
+    indent = match parents[at] {
+      some(above) => done[above]
       none => columns.spelled(plan.target, plan.new_unit.style(), plan.tab_width)
     }
 
-    if plan.new_unit is :tab and steps[at] is some(:levels(count)) and not indent.has(' ') {
-      indent.add("\t".repeat(count))
+    levels = if plan.new_unit is :tab and steps[at] is some(:levels(count)) {
+      some(count)
     } else {
-      indent.add(" ".repeat(column - new_base(parents[at], moved, plan)))
+      none
     }
 
-    done.push(indent)
+    done.push(extended(indent, column - new_base(parents[at], moved, plan), levels, plan.tab_width))
   }
 
   done
+}
+
+// Returns `indent` and then `distance` more columns. Those are `tabs` tabs, if they can be tabs and
+// no space comes before them.
+fn extended(indent: Str, distance: Int, tabs: Int?, tab_width: TabWidth) -> Text {
+  proved require columns.is_indent(indent) and distance >= 0
+  proved require if tabs is some(count) { count >= 0 and distance == count * tab_width }
+  claim columns.is_indent(result)
+  claim columns.column_after(result, tab_width)
+    == columns.column_after(indent, tab_width) + distance
+
+  step = if tabs is some(count) and not indent.has(' ') {
+    "\t".repeat(count)
+  } else {
+    " ".repeat(distance)
+  }
+
+  longer = indent + step
+  proof columns.step_adds_up(longer, indent.size, tab_width)
+  longer
 }

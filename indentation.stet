@@ -14,6 +14,7 @@ import ./fitting
 import ./guessing
 import ./layout { Layout }
 import ./nesting { nest_alike }
+import ./placing
 import ./rows { differ_only_in_indents, rows_of, starts_of }
 import ./shifting
 
@@ -198,6 +199,30 @@ pub fn fit(
   tab_width: TabWidth,
   old_unit: FitUnit? = none,
 ) -> Text fails FitRefusal {
+  spec guess = detect(text, tab_width)
+  spec is_unclear = old_unit is none and guess is :mixed(_)
+  spec asked = fitting.Plan {
+    old_unit: placing.old_unit_of(old_unit, guess),
+    new_unit,
+    target,
+    tab_width,
+  }
+
+  spec before = starts_of(text, tab_width)
+  spec wanted = placing.wanted(text, asked)
+  claim terminates
+  claim succeeds == (not is_unclear and nest_alike(before, wanted))
+  claim if fails refusal {
+    match refusal {
+      :mixed_guess(unit) => is_unclear and guess == :mixed(unit)
+      :changes_parent(line) => not is_unclear and nesting.is_first_change(before, wanted, line)
+    }
+  }
+
+  claim if succeeds { differ_only_in_indents(text, result) }
+  claim if succeeds { starts_of(result, tab_width) == wanted }
+  claim if succeeds { nest_alike(before, starts_of(result, tab_width)) }
+
   layout = Layout.of(text)
   plan = fitting.Plan {
     old_unit: old_unit else fitting.guessed_unit(layout, tab_width),

@@ -28,6 +28,14 @@ pub spec fn nest_alike(one: [Int?], other: [Int?]) -> Bool {
     and every line in 0..one.size { parent_of(one, line) == parent_of(other, line) }
 }
 
+// Holds if `line` is the first one whose parent isn't the same in both.
+pub spec fn is_first_change(one: [Int?], other: [Int?], line: Int) -> Bool {
+  0 <= line < one.size
+    and one.size == other.size
+    and parent_of(one, line) != parent_of(other, line)
+    and every earlier in 0..line { parent_of(one, earlier) == parent_of(other, earlier) }
+}
+
 // Moving all the lines by the same distance changes no parent.
 pub proof fn moving_all_keeps_parents(before: [Int?], after: [Int?], distance: Int) {
   require before.size == after.size

@@ -42,3 +42,38 @@ pub proof fn reach_only_grows(start: Int, content: [u8], tab_width: TabWidth) {
     reach_only_grows(start, content[..content.size - 1], tab_width)
   }
 }
+
+// A place before a line's first tab keeps its distance from the start of the line. A place after it
+// keeps its distance from that tab's stop.
+pub proof fn reach_depends_on_first_tab(start: Int, content: [u8], end: Int, tab_width: TabWidth) {
+  require start >= 0 and 0 <= end <= content.size
+  decreases end
+
+  spec tab = first_tab(content)
+  spec reach = column_reached(start, content[..end], tab_width)
+  claim if end <= tab { reach == start + characters_in(content[..end]) }
+  claim if end > tab {
+    reach
+      == stop_after(start + characters_in(content[..tab]), tab_width)
+        + column_reached(0, content[tab + 1..end], tab_width)
+  }
+
+  if end > 0 {
+    reach_depends_on_first_tab(start, content, end - 1, tab_width)
+  }
+}
+
+// Spaces add a column each to any indentation, and tabs add a tab's width each to other tabs.
+pub proof fn step_adds_up(indent: [u8], cut: Int, tab_width: TabWidth) {
+  require 0 <= cut <= indent.size
+  decreases indent.size
+
+  spec added = column_after(indent, tab_width) - column_after(indent[..cut], tab_width)
+  claim if every at in cut..indent.size { indent[at] == ' ' } { added == indent.size - cut }
+  claim if every byte in indent { byte == '\t' } { added == (indent.size - cut) * tab_width } by {
+    tabs_then_spaces(indent, indent.size, tab_width)
+    tabs_then_spaces(indent[..cut], cut, tab_width)
+  }
+
+  if cut < indent.size { step_adds_up(indent[..indent.size - 1], cut, tab_width) }
+}

@@ -1,0 +1,111 @@
+// Says where a fit puts each line and how it's written, in the terms that claims use. None of this
+// is ever run.
+
+part proofs/placing
+
+import ./brackets { is_anchor }
+import ./columns { TabWidth, column_after, column_reached }
+import ./evidence { follows_anchor, opens_comment }
+import ./fitting { FitUnit, Plan }
+import ./guessing { Guess, Unit }
+import ./nesting { margin_of, parent_of }
+import ./rows { Row, rows_of, starts_of }
+
+pub spec fn width_of(unit: Unit, tab_width: TabWidth) -> Int {
+  if unit is :spaces(count) { count } else { tab_width }
+}
+
+// The old unit is the one that's given, or else a clear guess.
+pub spec fn old_unit_of(given: FitUnit?, guess: Guess) -> FitUnit? {
+  given else if guess is :clear(unit) { FitUnit.of(unit) } else { none }
+}
+
+// How many old units there are in `step`, if they go into it evenly.
+pub spec fn multiple_of(step: Int, plan: Plan) -> Int? {
+  unit = plan.old_unit else return none
+  width = width_of(unit, plan.tab_width)
+  if step % width == 0 { step / width } else { none }
+}
+
+// How many levels a line in `column` is beyond a parent that has `content` and begins in column
+// `start`. It's none if the step isn't made of levels.
+pub spec fn levels_under(content: [u8], start: Int, column: Int, plan: Plan) -> Int? {
+  if opens_comment(content) { return none }
+  if plan.old_unit is some(unit) and column - start == width_of(unit, plan.tab_width) { return 1 }
+  if follows_anchor(column, start, content, plan.tab_width) { return none }
+  multiple_of(column - start, plan)
+}
+
+// The place in `content` of the anchor that `column` is the next one after.
+pub spec fn anchor_before(column: Int, start: Int, content: [u8], tab_width: TabWidth) -> Int? {
+  claim (result is not none) == follows_anchor(column, start, content, tab_width)
+  claim if result is some(at) {
+    is_anchor(content, at) and column == column_reached(start, content[..at], tab_width) + 1
+  }
+
+  range_list(0, content.size).find_where(at => {
+    is_anchor(content, at) and column == column_reached(start, content[..at], tab_width) + 1
+  })
+}
+
+// Where that line goes if its parent goes to column `base`.
+pub spec fn column_under(content: [u8], start: Int, column: Int, base: Int, plan: Plan) -> Int {
+  if levels_under(content, start, column, plan) is some(count) {
+    return base + count * width_of(plan.new_unit, plan.tab_width)
+  }
+
+  if not opens_comment(content)
+      and anchor_before(column, start, content, plan.tab_width) is some(at) {
+    return column_reached(base, content[..at], plan.tab_width) + 1
+  }
+
+  base + column - start
+}
+
+pub spec fn old_column(text: Str, line: Int, plan: Plan) -> Int {
+  require 0 <= line < rows_of(text).size
+
+  column_after(rows_of(text)[line].indent, plan.tab_width)
+}
+
+// How many levels a non-blank line's step is, if it's made of levels.
+pub spec fn levels_of(text: Str, line: Int, plan: Plan) -> Int? {
+  require 0 <= line < rows_of(text).size
+
+  starts = starts_of(text, plan.tab_width)
+  column = old_column(text, line, plan)
+  above = parent_of(starts, line) else return multiple_of(column - margin_of(starts), plan)
+  levels_under(rows_of(text)[above].content, old_column(text, above, plan), column, plan)
+}
+
+// Where a non-blank line goes if it's placed from column `base`.
+pub spec fn column_from(base: Int, text: Str, line: Int, plan: Plan) -> Int {
+  require 0 <= line < rows_of(text).size
+
+  starts = starts_of(text, plan.tab_width)
+  column = old_column(text, line, plan)
+  if parent_of(starts, line) is some(above) {
+    column_under(rows_of(text)[above].content, old_column(text, above, plan), column, base, plan)
+  } else if levels_of(text, line, plan) is some(count) {
+    base + count * width_of(plan.new_unit, plan.tab_width)
+  } else {
+    base + column - margin_of(starts)
+  }
+}
+
+// A non-blank line is placed from its parent's new column, or from the target if it has no parent.
+pub spec fn new_column(text: Str, line: Int, plan: Plan) -> Int {
+  require 0 <= line < rows_of(text).size
+  decreases line
+
+  parent = parent_of(starts_of(text, plan.tab_width), line)
+  base = if parent is some(above) { new_column(text, above, plan) } else { plan.target }
+  column_from(base, text, line, plan)
+}
+
+// The columns that a fit asks for, whether or not they're allowed.
+pub spec fn wanted(text: Str, plan: Plan) -> [Int?] {
+  range_list(0, rows_of(text).size).map(line => {
+    if rows_of(text)[line].content.size == 0 { none } else { some(new_column(text, line, plan)) }
+  })
+}
