@@ -81,6 +81,12 @@ pub fn indents(layout: Layout, plan: Plan) -> List<Text> fails Refusal {
     }
   }
 
+  claim if succeeds {
+    every at, start in before {
+      start is none or placing.is_written(result.map(indent => indent.bytes), text, at, plan)
+    }
+  }
+
   starts = layout.columns(plan.tab_width)
   parents = nesting.parents(starts)
   steps = steps_of(layout, starts, parents, plan)
@@ -233,12 +239,20 @@ fn written(parents: [Int?], steps: [Step?], moved: [Int?], plan: Plan) -> List<T
     if start is some(column) { columns.column_after(result[at], plan.tab_width) == column }
   }
 
+  claim every at, start in moved {
+    start is none or is_written(result, parents, steps, at, plan)
+  }
+
   var done = List<Text>()
   for at, start in moved {
     invariant done.size == at
     invariant every indent in done { columns.is_indent(indent) }
     invariant every line in 0..at {
       if moved[line] is some(column) { columns.column_after(done[line], plan.tab_width) == column }
+    }
+
+    invariant every line in 0..at {
+      moved[line] is none or is_written(done, parents, steps, line, plan)
     }
 
     column = start else {
@@ -268,7 +282,7 @@ fn written(parents: [Int?], steps: [Step?], moved: [Int?], plan: Plan) -> List<T
 fn extended(indent: Str, distance: Int, tabs: Int?, tab_width: TabWidth) -> Text {
   proved require columns.is_indent(indent) and distance >= 0
   proved require if tabs is some(count) { count >= 0 and distance == count * tab_width }
-  claim columns.is_indent(result)
+  claim columns.is_indent(result) and placing.extends(result, indent, tabs is not none)
   claim columns.column_after(result, tab_width)
     == columns.column_after(indent, tab_width) + distance
 

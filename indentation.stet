@@ -222,6 +222,11 @@ pub fn fit(
   claim if succeeds { differ_only_in_indents(text, result) }
   claim if succeeds { starts_of(result, tab_width) == wanted }
   claim if succeeds { nest_alike(before, starts_of(result, tab_width)) }
+  claim if succeeds {
+    every at, start in before {
+      start is none or placing.is_written(rows_of(result).map(row => row.indent), text, at, asked)
+    }
+  }
 
   layout = Layout.of(text)
   plan = fitting.Plan {

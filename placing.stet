@@ -109,3 +109,25 @@ pub spec fn wanted(text: Str, plan: Plan) -> [Int?] {
     if rows_of(text)[line].content.size == 0 { none } else { some(new_column(text, line, plan)) }
   })
 }
+
+pub spec fn target_indent(plan: Plan) -> [u8] {
+  tabs = if plan.new_unit is :tab { plan.target / plan.tab_width } else { 0 }
+  repeated_byte('\t', tabs) + repeated_byte(' ', plan.target - tabs * plan.tab_width)
+}
+
+// Holds if `indent` is `base` and then a step. The step is all tabs if it can be tabs and no space
+// comes before it, and otherwise it's all spaces.
+pub spec fn extends(indent: [u8], base: [u8], can_be_tabs: Bool) -> Bool {
+  byte: u8 = if can_be_tabs and not base.has(' ') { '\t' } else { ' ' }
+  base.size <= indent.size and indent == base + repeated_byte(byte, indent.size - base.size)
+}
+
+// Holds if a non-blank line has its parent's indentation, or the target's, and then its own step.
+// Where it goes decides how long that is.
+pub spec fn is_written(indents: [[u8]], text: Str, line: Int, plan: Plan) -> Bool {
+  require 0 <= line < rows_of(text).size and indents.size == rows_of(text).size
+
+  parent = parent_of(starts_of(text, plan.tab_width), line)
+  base = if parent is some(above) { indents[above] } else { target_indent(plan) }
+  extends(indents[line], base, plan.new_unit is :tab and levels_of(text, line, plan) is not none)
+}

@@ -63,6 +63,13 @@ spec fn are_placed(moved: [Int?], parents: [Int?], steps: [Step?], plan: Plan) -
   }
 }
 
+spec fn is_written(done: [Text], parents: [Int?], steps: [Step?], line: Int, plan: Plan) -> Bool {
+  require 0 <= line < done.size <= steps.size and can_be_placed(parents, steps)
+
+  base = if parents[line] is some(above) { done[above].bytes } else { placing.target_indent(plan) }
+  placing.extends(done[line], base, plan.new_unit is :tab and steps[line] is some(:levels(_)))
+}
+
 proof fn placed_as_wanted(
   text: Str,
   parents: [Int?],
