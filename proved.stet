@@ -3,10 +3,12 @@
 
 import ./brackets { heads_a_block }
 import ./columns
-import ./evidence { head_of, opens_comment, step_from, vote_of, votes_of }
-import ./indentation { Distance, Style, TabWidth, detect, shift }
+import ./evidence { follows_anchor, head_of, opens_comment, step_from, vote_of, votes_of }
+import ./fitting { Plan }
+import ./indentation { Column, Distance, FitUnit, Style, TabWidth, detect, fit, shift }
 import ./letters { Swap }
 import ./nesting { is_under, parent_of }
+import ./placing { width_of }
 import ./rows { rows_of, starts_of }
 import ./shifting
 
@@ -134,4 +136,107 @@ pub proof fn a_block_is_a_line_and_its_descendants(starts: [Int?], head: Int, li
   claim is_under(starts, head, line)
     == (parent_of(starts, line) is some(parent)
       and (parent == head or is_under(starts, head, parent)))
+}
+
+// A block's body is still a body, one level in, whatever brackets are open above it.
+pub proof fn one_old_unit_becomes_one_new_unit(
+  text: Str,
+  line: Int,
+  old_unit: FitUnit,
+  given: FitUnit?,
+  new_unit: FitUnit,
+  target: Column,
+  tab_width: TabWidth,
+) {
+  require given == some(old_unit) or (given is none and detect(text, tab_width) == :clear(old_unit))
+  require 0 <= line < rows_of(text).size
+  require head_of(text, line, tab_width) is some(head)
+    and not opens_comment(head.content)
+    and step_from(head, rows_of(text)[line], tab_width) == width_of(old_unit, tab_width)
+  claim if fit(text, new_unit, target, tab_width, given) returns fitted {
+    head_of(fitted, line, tab_width) is some(head)
+      and step_from(head, rows_of(fitted)[line], tab_width) == width_of(new_unit, tab_width)
+  }
+
+  if parent_of(starts_of(text, tab_width), line) is some(above) {
+    placing.child_is_placed(text, line, above, Plan { old_unit, new_unit, target, tab_width })
+  }
+}
+
+// Fitting a text to what it already is does no harm.
+pub proof fn a_text_fits_its_own_margin_and_unit(
+  text: Str,
+  unit: FitUnit,
+  given: FitUnit?,
+  target: Column,
+  tab_width: TabWidth,
+) {
+  spec before = starts_of(text, tab_width)
+
+  require target == nesting.margin_of(before)
+  require given == some(unit) or (given is none and detect(text, tab_width) == :clear(unit))
+
+  claim not (fit(text, unit, target, tab_width, given) fails _)
+  claim if fit(text, unit, target, tab_width, given) returns fitted {
+    starts_of(fitted, tab_width) == before
+  }
+
+  plan = Plan { old_unit: unit, new_unit: unit, target, tab_width }
+  prove every line in 0..before.size { placing.wanted(text, plan)[line] == before[line] } by {
+    placing.line_stays(text, line, plan)
+  }
+
+  prove placing.wanted(text, plan) == before
+}
+
+// A paste lands where it was asked to.
+pub proof fn the_least_indented_lines_start_at_the_target(
+  text: Str,
+  line: Int,
+  given: FitUnit?,
+  new_unit: FitUnit,
+  target: Column,
+  tab_width: TabWidth,
+) {
+  spec before = starts_of(text, tab_width)
+
+  require 0 <= line < before.size and before[line] == some(nesting.margin_of(before))
+
+  claim if fit(text, new_unit, target, tab_width, given) returns fitted {
+    starts_of(fitted, tab_width)[line] == some(target)
+  }
+
+  old_unit = placing.old_unit_of(given, detect(text, tab_width))
+  placing.margin_goes_to_target(text, line, Plan { old_unit, new_unit, target, tab_width })
+}
+
+spec fn is_lined_up(text: Str, line: Int, tab_width: TabWidth) -> Bool {
+  row = rows_of(text).get(line) else return false
+  head = head_of(text, line, tab_width) else return false
+  column = columns.column_after(row.indent, tab_width)
+  follows_anchor(column, columns.column_after(head.indent, tab_width), head.content, tab_width)
+}
+
+// An argument that was lined up still is, unless it's taken for a level.
+pub proof fn a_lined_up_line_stays_lined_up(
+  text: Str,
+  line: Int,
+  given: FitUnit?,
+  new_unit: FitUnit,
+  target: Column,
+  tab_width: TabWidth,
+) {
+  require is_lined_up(text, line, tab_width)
+  require head_of(text, line, tab_width) is some(head)
+    and not opens_comment(head.content)
+    and not (placing.old_unit_of(given, detect(text, tab_width)) is some(unit)
+      and step_from(head, rows_of(text)[line], tab_width) == width_of(unit, tab_width))
+  claim if fit(text, new_unit, target, tab_width, given) returns fitted {
+    is_lined_up(fitted, line, tab_width)
+  }
+
+  old_unit = placing.old_unit_of(given, detect(text, tab_width))
+  if parent_of(starts_of(text, tab_width), line) is some(above) {
+    placing.child_is_placed(text, line, above, Plan { old_unit, new_unit, target, tab_width })
+  }
 }

@@ -25,3 +25,50 @@ pub proof fn bracket_moves(content: [u8], start: Int, column: Int, base: Int, ta
     if at <= tab { prove columns.characters_in(content[..at]) < lead }
   }
 }
+
+// If a line's parent stays in its column and the unit stays the same, the line stays in its own.
+pub proof fn line_stays(text: Str, line: Int, plan: Plan) {
+  spec starts = starts_of(text, plan.tab_width)
+
+  require 0 <= line < starts.size
+  require plan.old_unit == some(plan.new_unit) and plan.target == margin_of(starts)
+  decreases line
+
+  claim wanted(text, plan)[line] == starts[line]
+
+  if parent_of(starts, line) is some(above) { line_stays(text, above, plan) }
+}
+
+// Where a line goes from its parent, if its step is one old unit or it's lined up.
+pub proof fn child_is_placed(text: Str, line: Int, above: Int, plan: Plan) {
+  require 0 <= line < rows_of(text).size
+  require parent_of(starts_of(text, plan.tab_width), line) == some(above)
+
+  spec content = rows_of(text)[above].content
+  spec start = old_column(text, above, plan)
+  spec column = old_column(text, line, plan)
+  spec base = new_column(text, above, plan)
+  spec is_level = plan.old_unit is some(unit) and column - start == width_of(unit, plan.tab_width)
+
+  require not opens_comment(content)
+
+  claim wanted(text, plan)[above] == some(base)
+  claim wanted(text, plan)[line] == some(new_column(text, line, plan))
+  claim if is_level {
+    new_column(text, line, plan) == base + width_of(plan.new_unit, plan.tab_width)
+  }
+
+  claim if not is_level and follows_anchor(column, start, content, plan.tab_width) {
+    follows_anchor(new_column(text, line, plan), base, content, plan.tab_width)
+  }
+}
+
+pub proof fn margin_goes_to_target(text: Str, line: Int, plan: Plan) {
+  spec starts = starts_of(text, plan.tab_width)
+
+  require 0 <= line < starts.size and starts[line] == some(margin_of(starts))
+
+  claim wanted(text, plan)[line] == some(plan.target)
+
+  prove parent_of(starts, line) is none
+}
