@@ -52,10 +52,7 @@ pub fn guessed_unit(layout: Layout, tab_width: TabWidth) -> FitUnit? fails Refus
   }
 
   match guessing.guess(layout, tab_width) {
-    :clear(unit) => {
-      proof evidence.spaces_are_positive(layout.source, unit, tab_width)
-      unit
-    }
+    :clear(unit) => unit
     :mixed(unit) => fail :mixed_guess(unit)
     :missing => none
   }
@@ -131,8 +128,9 @@ fn steps_of(layout: Layout, starts: [Int?], parents: [Int?], plan: Plan) -> List
       if parents[child] is some(above) { shapes[above].cursor.column < shapes[child].column }
     }
 
-    invariant every left in 0..at { steps[left] is none }
+    // The lines from `at` on have their steps, and the others are still to do.
     invariant every done in at..steps.size { is_step_of(steps[done], text, done, plan) }
+    invariant every left in 0..at { steps[left] is none }
 
     column = starts[at] else continue
     steps[at] = match parent {

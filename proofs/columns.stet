@@ -70,10 +70,7 @@ pub proof fn step_adds_up(indent: [u8], cut: Int, tab_width: TabWidth) {
 
   spec added = column_after(indent, tab_width) - column_after(indent[..cut], tab_width)
   claim if every at in cut..indent.size { indent[at] == ' ' } { added == indent.size - cut }
-  claim if every byte in indent { byte == '\t' } { added == (indent.size - cut) * tab_width } by {
-    tabs_then_spaces(indent, indent.size, tab_width)
-    tabs_then_spaces(indent[..cut], cut, tab_width)
-  }
+  claim if every byte in indent { byte == '\t' } { added == (indent.size - cut) * tab_width }
 
   if cut < indent.size { step_adds_up(indent[..indent.size - 1], cut, tab_width) }
 }

@@ -33,10 +33,3 @@ pub proof fn only_tabs(indent: [u8], tab_width: TabWidth) {
 
   if indent.size > 0 { only_tabs(indent[..indent.size - 1], tab_width) }
 }
-
-pub proof fn spaces_are_positive(text: Str, unit: Unit, tab_width: TabWidth) {
-  require votes_of(text, tab_width).has(unit)
-  claim if unit is :spaces(count) { count > 0 }
-
-  prove vote_of(text, voter_for(text, unit, tab_width), tab_width) == some(unit)
-}

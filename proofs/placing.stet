@@ -22,7 +22,6 @@ pub proof fn bracket_moves(content: [u8], start: Int, column: Int, base: Int, ta
   if anchor_before(column, start, content, tab_width) is some(at) {
     columns.reach_depends_on_first_tab(start, content, at, tab_width)
     columns.reach_depends_on_first_tab(base, content, at, tab_width)
-    if at <= tab { prove columns.characters_in(content[..at]) < lead }
   }
 }
 
