@@ -1,6 +1,8 @@
 // Examples of fitting a text to another unit.
 
 import indentation { Column, FitRefusal, FitUnit, Unit, fit }
+import sim
+import tasks
 
 test "each level becomes the new unit, and the least indented lines start at the target" {
   expect fit("    if a:\r\n      b\r\n  \r\n      if c:\r\n        d", :spaces(4), 8, 4)
@@ -147,4 +149,14 @@ test "a fit counts a very long line's columns once, however far along it its chi
 test "deep nesting is fitted a line at a time" {
   narrow = List.filled_by(2_000, depth => " ".repeat(depth) + "a\n").join("")
   expect fit(narrow, :tab, 0, 4) == narrow.replace(" ", "\t")
+}
+
+test "a unit or a column that's out of range is a caller's mistake, even for an empty text" {
+  sim.allow_panics(1)
+  (new_count, target, old_count) =
+    each((0, 0, 2), (16_385, 0, 2), (2, -1, 2), (2, (1 << 48) + 1, 2), (2, 0, 0), (2, 0, 16_385))
+  expect tasks.isolated(
+    tasks.Limits {},
+    () => fit("", :spaces(new_count), target, 4, :spaces(old_count)),
+  ) fails tasks.StopReport { .. }
 }
