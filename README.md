@@ -1,8 +1,8 @@
 # indentation
 
-A Stet package that detects a text's indent unit, strips margins, shifts blocks and converts between
-tabs and spaces. It changes only leading whitespace, and every line keeps its *parent*, the nearest
-earlier non-blank line that's indented less.
+A Stet package that detects a text's indent unit, strips margins, shifts blocks, converts between
+tabs and spaces and fits a text to another unit. It changes only leading whitespace, and every line
+keeps its *parent*, the nearest earlier non-blank line that's indented less.
 
 Add it to a project with `stet add PATH/TO/THIS/FOLDER text/indentation`, and then:
 
@@ -19,6 +19,10 @@ expect indentation.strip_margin("    a\r\n      b\r\n", tab_width) == "a\r\n  b\
 // The body of line 0 can move left by two columns. By four, it would no longer be inside the `if`.
 expect indentation.shift(code, :body_of(0), -2, :spaces, tab_width) == "if ready:\n  start()\n  wait()\n"
 expect indentation.shift(code, :body_of(0), -4, :spaces, tab_width) fails :changes_parent(1)
+
+// This paste is indented by 2. It's fitted to tabs at column 4, and its arguments stay lined up.
+const paste = "if a:\n  call(x,\n       y)\n"
+expect indentation.fit(paste, :tab, 4, tab_width) == "\tif a:\n\t\tcall(x,\n\t\t     y)\n"
 ```
 
 [demo/main.stet](demo/main.stet) is a whole program, which fits pasted code to a file.
@@ -30,12 +34,15 @@ expect indentation.shift(code, :body_of(0), -4, :spaces, tab_width) fails :chang
 | `strip_margin(text, tab_width)` | The text without the columns that all its non-blank lines share. |
 | `margin(text, tab_width)` | How many columns that is. |
 | `shift(text, block, distance, style, tab_width)` | The text with a block moved `distance` columns right, or left if that's negative. Lines that move are written in `style`. |
+| `fit(text, new_unit, target, tab_width, old_unit)` | The text indented by `new_unit`, with its least indented lines in column `target`. Leave out `old_unit` to have it guessed. |
 | `parents(text, tab_width)` | Each line's parent, if it has one. |
 
 A block is `:all`, `:lines(start, end)` (without `end` itself), `:headed_by(line)` (a line and all
 that's nested under it) or `:body_of(line)` (the same, without that line). A shift fails with
 `:no_such_block`, `:past_left_edge(line)` or `:changes_parent(line)`. The line that would change
 its parent may be outside the block.
+
+A fit fails with `:mixed_guess(unit)` or `:changes_parent(line)`, which is a `FitRefusal`.
 
 ## How a text is read
 - Lines and columns are counted from 0. A line ends with LF, CR LF or CR. As in an editor, a text
@@ -80,6 +87,31 @@ So `:clear` says that the votes agree, and one vote is enough. A wider step vote
 but is never clear. If a text's only indented line is a title that's centered in column 24, the
 guess is `:mixed(:spaces(24))`.
 
+## How a text is fitted
+An old unit that's given is used, whatever the guess would be. Otherwise a clear guess is used, and
+a mixed one is refused with its unit, which an editor can offer to its user. If the guess is missing
+there's no old unit, so rules 2 and 4 never apply. A unit's width is its count of spaces, or the tab
+width for a tab.
+
+A non-blank line's *step* is how many columns it starts beyond its parent. It's placed from its
+parent's new column, by the first of these that applies:
+1. If its parent opens a comment, it keeps its step.
+2. If its step is exactly the old unit's width, that's one *level*, and becomes the new unit's
+   width.
+3. If it's lined up, it starts just after the same bracket, wherever that bracket now is.
+4. If its step is a multiple of the old unit's width, that's so many levels, and each becomes the
+   new unit's width.
+5. Otherwise it keeps its step.
+
+A line with no parent has its step counted from the text's margin, and is placed from the target
+column by rules 2, 4 and 5. If any line's parent would change, the fit is refused for the first such
+line.
+
+For a new unit of spaces, all indentation is spaces. For a tab, the target column is written in tabs
+padded with spaces. Each line gets its parent's new indentation, or the target column's, and then
+its own step. That's a tab for each level if it's made of levels and no space comes before it, and
+otherwise it's spaces.
+
 ## Limits
 - A wide or combining character is one column, whatever an editor shows. So under `名前(x,` a line is
   lined up at 3 spaces, and at 5 it votes.
@@ -89,12 +121,15 @@ guess is `:mixed(:spaces(24))`.
   the styles. So at width 8, a tab under `if (a) { // x` leaves a text of spaces clear.
 - Whitespace before a byte order mark isn't indentation. It never changes and takes up no columns,
   so the first line counts as less indented than it looks.
+- A fit takes a lined-up line for a level if its step is exactly one old unit. So from 4 spaces to
+  2, `b):` under `if (a and` moves from column 4 to column 2, and is no longer lined up.
+- A fit moves the lines inside a multi-line string like any others, which can change its value.
 
 ## What's proved
 These hold for every text and tab width, in any call that doesn't run out of memory. Columns and
 parents are as this page gives them, which isn't always how they look.
-- Converting, stripping and shifting change nothing but the indentation of non-blank lines, and
-  every line keeps its parent.
+- Converting, stripping, shifting and fitting change nothing but the indentation of non-blank lines,
+  and every line keeps its parent.
 - Converting keeps each non-blank line's column, and writes it in the style that was asked for.
 - Stripping moves every non-blank line left by the margin and leaves no margin. Stripping twice is
   the same as stripping once.
@@ -107,6 +142,13 @@ parents are as this page gives them, which isn't always how they look.
 - A refusal gives the first of those three reasons that applies, and the first line that it's true
   of.
 - A whole text can always move right, and left by as much as its margin.
+- A fit is refused exactly when it needs the guess and that's mixed, or a parent would change. The
+  refusal has the guess's unit, or the first such line. Otherwise each non-blank line is placed and
+  written by the rules above, and the least indented ones start in the target column.
+- After a fit, a line that was one old unit beyond its parent is one new unit beyond it, and any
+  other line that was lined up still is. Neither is promised if its parent opens a comment.
+- Fitting a text at its own margin, with the same old and new unit, is never refused and leaves
+  every line in its column.
 - The non-blank lines that are nested under a line are just its children, their children and so on.
 - `parents` and `margin` return what their definitions say.
 - `detect` follows the rule above from the text to the guess: which lines are ignored, how the
@@ -121,24 +163,30 @@ parents are as this page gives them, which isn't always how they look.
 - A `:clear` guess is a tab or from 1 to 8 spaces.
 - Putting one letter in place of another never changes the guess. A letter here is one in ASCII, or
   any code point outside ASCII but the byte order mark.
-- Every call ends, no index is out of range, and no column overflows.
+- Every call ends, no index is out of range, and no column overflows. For a fit's new columns,
+  that's checked on every call (see below).
 
 The claims are on the calls themselves, in [indentation.stet](indentation.stet) and
 [proved.stet](proved.stet). They stop at their definitions, which are the `spec fn`s that say what a
-line, a column, a parent, a block and a vote are, and they take Stet's standard library as given. No
-proof says that a guess is the unit that the text's author meant.
+line, a column, a parent, a block, a vote and a level are, and they take Stet's standard library as
+given. No proof says that a guess is the unit that the text's author meant.
 
 ## What's only tested
 - That those definitions mean what this page says. Every call is compared with examples, and with a
   plain model that shares no code with them.
 - A unit's `style()` and `width(tab_width)`, the wording of a refusal, and the demo.
 - Speed and memory, which grow in step with the text and the result. By hand, each call took under
-  a second and 500 MB on 100 MB of source code. Each line costs up to about 140 bytes, so 10 MB of
+  a second and 500 MB on 100 MB of source code. Each line costs up to about 160 bytes, so 10 MB of
   nothing but line endings takes over 1 GB.
 
 ## What's checked at run time
 A tab width outside its range, or a shift of more than 2^48 columns to the right, is a caller's
-mistake, and panics. Check a number from outside with `indentation.TabWidth.of(number)` or
-`indentation.Distance.of(number)`. A result that doesn't fit in memory stops the program, and a
-short text can have a huge one. So a program that takes distances or tab widths from strangers
-should set limits of its own.
+mistake, and panics. So is a fit whose old or new unit is fewer than 1 or more than 16,384 spaces,
+or whose target column isn't from 0 to 2^48. Check a value from outside with
+`indentation.TabWidth.of(number)`, `indentation.Distance.of(number)`, `indentation.FitUnit.of(unit)`
+or `indentation.Column.of(number)`. That includes the unit of a mixed guess, which can be any width.
+
+A result that doesn't fit in memory stops the program, and a short text can have a huge one. So a
+program that takes distances, columns, units or tab widths from strangers should set limits of its
+own. A fit that would put a line past column 2^62, which no text can reach, panics without looking
+for a parent that would change. That takes a text of about 16 GB or more.
