@@ -1,8 +1,9 @@
 // Detects a text's indent unit, strips margins, shifts blocks, converts between tabs and spaces and
 // fits a text to another unit.
 //
-// Only the tabs and spaces at the start of a line ever change, and blank lines are left as they
-// are. Lines end with LF, CR LF or CR. Lines and columns are counted from 0.
+// Only the tabs and spaces at the start of a line ever change. Stripping empties blank lines, and
+// the other calls leave them as they are. Lines end with LF, CR LF or CR. Lines and columns are
+// counted from 0.
 
 pub module
 
@@ -15,7 +16,7 @@ import ./guessing
 import ./layout { Layout }
 import ./nesting { nest_alike }
 import ./placing
-import ./rows { differ_only_in_indents, rows_of, starts_of }
+import ./rows { differ_only_in_indents, empties_blanks, keeps_blanks, rows_of, starts_of }
 import ./shifting
 
 // The distance between tab stops, from 1 to 16,384 columns.
@@ -73,6 +74,7 @@ pub fn detect(text: Str, tab_width: TabWidth) -> Guess {
 pub fn convert(text: Str, style: Style, tab_width: TabWidth) -> Text {
   claim terminates
   claim differ_only_in_indents(text, result)
+  claim keeps_blanks(rows_of(text), rows_of(result))
   claim starts_of(result, tab_width) == starts_of(text, tab_width)
   claim nest_alike(starts_of(text, tab_width), starts_of(result, tab_width))
   claim every row in rows_of(result) {
@@ -80,10 +82,12 @@ pub fn convert(text: Str, style: Style, tab_width: TabWidth) -> Text {
   }
 
   layout = Layout.of(text)
-  layout.with_indents(layout.lines.map(line => {
+  indents: List<Text> = layout.lines.map(line => {
     if line.is_blank() { return "" }
     columns.spelled(columns.width(line.indent, tab_width), style, tab_width)
-  }))
+  })
+
+  layout.with_indents(indents, :keep)
 }
 
 // Returns each line's parent, which is the nearest earlier non-blank line that's indented less. A
@@ -106,18 +110,28 @@ pub fn margin(text: Str, tab_width: TabWidth) -> Int {
 }
 
 // Moves every non-blank line left by the margin, so that the least indented ones start in column 0.
+// Blank lines are emptied, except where that would join a CR and an LF into one line ending.
 pub fn strip_margin(text: Str, tab_width: TabWidth) -> Text {
   spec before = starts_of(text, tab_width)
   spec after = starts_of(result, tab_width)
   claim terminates
   claim differ_only_in_indents(text, result)
+  claim empties_blanks(rows_of(text), rows_of(result))
   claim after == shifting.moved_by(before, :all, -nesting.margin_of(before))
   claim nest_alike(before, after) by {
     nesting.moving_all_keeps_parents(before, after, -nesting.margin_of(before))
   }
 
   claim nesting.margin_of(after) == 0
-  claim if nesting.margin_of(before) == 0 { result == text } by {
+
+  // With no margin, only blank lines change. If those are empty already, nothing does.
+  claim every at, row in rows_of(text) {
+    if nesting.margin_of(before) == 0 and row.content.size > 0 { rows_of(result)[at] == row }
+  }
+
+  claim if nesting.margin_of(before) == 0 and empties_blanks(rows_of(text), rows_of(text)) {
+    result == text
+  } by {
     prove rows_of(result) == rows_of(text)
     rows.rows_decide_text(result, text)
   }
@@ -141,10 +155,12 @@ pub fn strip_margin(text: Str, tab_width: TabWidth) -> Text {
 
   layout = Layout.of(text)
   shared_columns = nesting.margin(layout.columns(tab_width))
-  layout.with_indents(layout.lines.map(line => {
+  indents: List<Text> = layout.lines.map(line => {
     if line.is_blank() { return "" }
     columns.without_margin(line.indent, shared_columns, tab_width)
-  }))
+  })
+
+  layout.with_indents(indents, :empty)
 }
 
 pub proof fn stripping_twice_is_stripping_once(text: Str, tab_width: TabWidth) {
@@ -162,6 +178,7 @@ pub fn shift(text: Str, block: Block, distance: Distance, style: Style, tab_widt
   claim succeeds == shifting.is_allowed(before, block, distance)
   claim if fails refusal { shifting.is_reason(refusal, before, block, distance) }
   claim if succeeds { differ_only_in_indents(text, result) }
+  claim if succeeds { keeps_blanks(rows_of(text), rows_of(result)) }
   claim if succeeds {
     starts_of(result, tab_width) == shifting.moved_by(before, block, distance)
   }
@@ -180,13 +197,15 @@ pub fn shift(text: Str, block: Block, distance: Distance, style: Style, tab_widt
   layout = Layout.of(text)
   starts = layout.columns(tab_width)
   moved = shifting.shifted(starts, block, distance)
-  layout.with_indents(List.filled_by(moved.size, at => {
+  indents: List<Text> = List.filled_by(moved.size, at => {
     if moved[at] is some(column) and moved[at] != starts[at] {
       columns.spelled(column, style, tab_width)
     } else {
       layout.lines[at].indent
     }
-  }))
+  })
+
+  layout.with_indents(indents, :keep)
 }
 
 // Re-indents the text by `new_unit`, with its least indented lines in column `target`. The old unit
@@ -220,6 +239,7 @@ pub fn fit(
   }
 
   claim if succeeds { differ_only_in_indents(text, result) }
+  claim if succeeds { keeps_blanks(rows_of(text), rows_of(result)) }
   claim if succeeds { starts_of(result, tab_width) == wanted }
   claim if succeeds { nest_alike(before, starts_of(result, tab_width)) }
   claim if succeeds {
@@ -236,5 +256,5 @@ pub fn fit(
     tab_width,
   }
 
-  layout.with_indents(fitting.indents(layout, plan))
+  layout.with_indents(fitting.indents(layout, plan), :keep)
 }

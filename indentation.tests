@@ -29,11 +29,41 @@ test "the margin is that of the least indented line, wherever it is" {
   expect strip_margin("      a\r\n    b\r\n     c", 4) == "  a\r\nb\r\n c"
 }
 
-test "blank lines don't count toward the margin, and keep their whitespace" {
-  expect strip_margin("\n    a\n \n      \n    b\n", 4) == "\na\n \n      \nb\n"
+test "blank lines don't count toward the margin" {
+  expect strip_margin("\n    a\n \n      \n    b\n", 4) == "\na\n\n\nb\n"
   expect margin("  \n\t", 4) == 0
-  expect strip_margin("  \n\t", 4) == "  \n\t"
+}
+
+test "stripping empties a blank line, however wide it is and however it ends" {
+  expect strip_margin("    a\n    \n      b\n", 4) == "a\n\n  b\n"
+  expect strip_margin("\ta\r\n\t\t \r\n \r\n\tb\r\n\t", 4) == "a\r\n\r\n\r\nb\r\n"
+  expect strip_margin(" /* a\r  \r  */", 4) == "/* a\r\r */"
+}
+
+test "stripping empties blank lines even if there's no margin" {
+  expect strip_margin("a\n  \n  b\n", 4) == "a\n\n  b\n"
+  expect strip_margin(" \t\n  ", 4) == "\n"
+  expect strip_margin("  \n\t", 4) == "\n"
+  expect strip_margin(" \t", 4) == ""
+}
+
+test "stripping keeps whitespace after content, and a byte order mark with what's before it" {
+  expect strip_margin("\u{feff}  \n  a  \n", 4) == "\u{feff}\na  \n"
+  expect strip_margin(" \t\u{feff}  \n  a", 4) == " \t\u{feff}\na"
+  expect strip_margin("  \n\u{feff} \n \u{a0} \n \u{c}", 4) == "\n\u{feff} \n \u{a0} \n \u{c}"
+}
+
+test "stripping doesn't join a CR and an LF into one line ending" {
   expect strip_margin(" a\r \n b", 4) == "a\r \nb"
+  expect strip_margin(" a\r  \r\t \n  \n b", 4) == "a\r\r\t \n\nb"
+
+  // No other pair of endings can join.
+  expect strip_margin(" a\r \r\n \n \r \r ", 4) == "a\r\r\n\n\r\r"
+}
+
+test "converting and shifting leave blank lines as they are" {
+  expect convert("a\n    \n    b\n", :tabs, 4) == "a\n    \n\tb\n"
+  expect shift("a\n    \n    b\n", :all, 2, :spaces, 4) == "  a\n    \n      b\n"
 }
 
 test "a margin is measured in columns, however it's written" {

@@ -84,9 +84,11 @@ pub fn Layout.columns(self, tab_width: TabWidth) -> List<Int?> {
   @lines.map(line => if line.is_blank() { none } else { columns.width(line.indent, tab_width) })
 }
 
-// Returns the text with one of `indents` on each line. A blank line keeps the whitespace that it
-// has, since emptying one between a CR and an LF would join two line endings into one.
-pub fn Layout.with_indents(self, indents: [Text]) -> Text {
+// What becomes of the whitespace on blank lines.
+pub type Blanks = keep | empty
+
+// Returns the text with one of `indents` on each non-blank line.
+pub fn Layout.with_indents(self, indents: [Text], blanks: Blanks) -> Text {
   require indents.size == @lines.size
   proved require every indent in indents { is_indent(indent) }
   claim rows.differ_only_in_indents(@source, result)
@@ -94,20 +96,43 @@ pub fn Layout.with_indents(self, indents: [Text]) -> Text {
     if row.content.size > 0 { rows_of(result)[at].indent == indents[at].bytes }
   }
 
+  claim match blanks {
+    :keep => rows.keeps_blanks(rows_of(@source), rows_of(result))
+    :empty => rows.empties_blanks(rows_of(@source), rows_of(result))
+  }
+
   spec written = range_list(0, @lines.size).map(at => {
     row = rows_of(@source)[at]
-    if row.content.size == 0 { row } else { Row { ..row, indent: indents[at].bytes } }
+    if row.content.size > 0 {
+      Row { ..row, indent: indents[at].bytes }
+    } else if blanks is :empty {
+      Row { ..row, indent: rows.emptied_indent(rows_of(@source), at) }
+    } else {
+      row
+    }
   })
 
   var text: Text = @preamble
   for at, line in @lines {
     invariant text.bytes == @preamble.bytes + rows.joined(written[..at])
 
-    text.add(if line.is_blank() { line.indent } else { indents[at] })
+    if not line.is_blank() {
+      text.add(indents[at])
+    } else if blanks is :keep or @is_between_cr_and_lf(at) {
+      text.add(line.indent)
+    }
+
     text.add(line.content)
     text.add(line.ending)
   }
 
   proof rows.reindented_reads_back(@source, written)
   text
+}
+
+// Emptying such a line would join its ending and the one before it into one CR LF, and lose a line.
+fn Layout.is_between_cr_and_lf(self, at: Int) -> Bool {
+  proved require 0 <= at < @lines.size
+
+  at > 0 and @lines[at - 1].ending == "\r" and @lines[at].ending == "\n"
 }

@@ -21,13 +21,13 @@ test "a blank line has no column" {
 }
 
 test "a byte order mark stays in front of the indentation" {
-  expect Layout.of("\u{feff} a").with_indents(["\t"]) == "\u{feff}\ta"
-  expect Layout.of(" \u{feff}\u{feff} a").with_indents([""]) == " \u{feff}\u{feff}a"
+  expect Layout.of("\u{feff} a").with_indents(["\t"], :keep) == "\u{feff}\ta"
+  expect Layout.of(" \u{feff}\u{feff} a").with_indents([""], :keep) == " \u{feff}\u{feff}a"
   expect parts("a\n\u{feff} b") == ["|a|\n", "|\u{feff} b|"]
 }
 
 test "a text's own indentation gives the text back" (text: Text) {
   layout = Layout.of(text)
   indents: List<Text> = layout.lines.map(line => "{line.indent}")
-  expect layout.with_indents(indents) == text
+  expect layout.with_indents(indents, :keep) == text
 }

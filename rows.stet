@@ -83,15 +83,37 @@ pub spec fn starts_of(text: [u8], tab_width: TabWidth) -> [Int?] {
   })
 }
 
-// Holds if all that differs between two texts is the indentation of their non-blank lines.
+// Holds if all that differs between two texts is the whitespace at the start of their lines.
 pub spec fn differ_only_in_indents(one: [u8], other: [u8]) -> Bool {
   preamble_of(one) == preamble_of(other) and rows_match(rows_of(one), rows_of(other))
 }
 
 pub spec fn rows_match(one: [Row], other: [Row]) -> Bool {
   one.size == other.size and every at in 0..one.size {
-    one[at].content == other[at].content
-      and one[at].ending == other[at].ending
-      and (one[at].content.size > 0 or one[at].indent == other[at].indent)
+    one[at].content == other[at].content and one[at].ending == other[at].ending
+  }
+}
+
+// Holds if each blank line of `before` is the same in `after`.
+pub spec fn keeps_blanks(before: [Row], after: [Row]) -> Bool {
+  before.size == after.size
+    and every at, row in before { row.content.size > 0 or after[at].indent == row.indent }
+}
+
+// Holds if each blank line of `before` is empty in `after`, but for one between a CR and an LF,
+// which is the same.
+pub spec fn empties_blanks(before: [Row], after: [Row]) -> Bool {
+  before.size == after.size and every at, row in before {
+    row.content.size > 0 or after[at].indent == emptied_indent(before, at)
+  }
+}
+
+pub spec fn emptied_indent(rows: [Row], at: Int) -> [u8] {
+  require 0 <= at < rows.size
+
+  if at > 0 and rows[at - 1].ending == ['\r'] and rows[at].ending == ['\n'] {
+    rows[at].indent
+  } else {
+    []
   }
 }

@@ -106,6 +106,7 @@ pub proof fn mark_is_in_content(text: [u8]) {
 // A text that's written with new indentation is read back as just the lines that were written.
 pub proof fn reindented_reads_back(text: [u8], rows: [Row]) {
   require rows_match(rows_of(text), rows)
+  require keeps_blanks(rows_of(text), rows) or empties_blanks(rows_of(text), rows)
   require every row in rows { is_indent(row.indent) }
   claim preamble_of(preamble_of(text) + joined(rows)) == preamble_of(text)
   claim rows_of(preamble_of(text) + joined(rows)) == rows

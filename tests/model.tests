@@ -80,6 +80,17 @@ fn without_margin(row: Row, margin: Int, tab_width: Int) -> Row {
   if column_of(left, tab_width) == column { left } else { moved_to(row, column, :tabs, tab_width) }
 }
 
+// A blank line loses its whitespace, unless that would leave a CR just before its LF.
+fn emptied(rows: [Row]) -> List<Row> {
+  var after = List<Row>()
+  for row in rows {
+    would_join = text_of(after).ends_with("\r") and row.ending.starts_with("\n")
+    after.push(if row.content == "" and not would_join { Row { ..row, indent: "" } } else { row })
+  }
+
+  after
+}
+
 fn parent_of(rows: [Row], line: Int, tab_width: Int) -> Int? {
   if rows[line].content == "" { return none }
   column = column_of(rows[line], tab_width)
@@ -151,10 +162,10 @@ test "stripping agrees with the model" (
   expect indentation.margin(text_of(rows), tab_width) == margin
 
   stripped = indentation.strip_margin(text_of(rows), tab_width)
-  expect stripped == text_of(rows.map(row => without_margin(row, margin, tab_width)))
+  expect stripped == text_of(emptied(rows).map(row => without_margin(row, margin, tab_width)))
 
   expected = rows.map(row => moved_to(row, column_of(row, tab_width) - margin, :spaces, tab_width))
-  expect indentation.convert(stripped, :spaces, tab_width) == text_of(expected)
+  expect indentation.convert(stripped, :spaces, tab_width) == text_of(emptied(expected))
   expect indentation.parents(stripped, tab_width) == parents_of(rows, tab_width)
   expect indentation.strip_margin(stripped, tab_width) == stripped
 }
