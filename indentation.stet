@@ -1,9 +1,9 @@
 // Detects a text's indent unit, strips margins, shifts blocks, converts between tabs and spaces and
 // fits a text to another unit.
 //
-// Only the tabs and spaces at the start of a line ever change. Stripping empties blank lines, and
-// the other calls leave them as they are. Lines end with LF, CR LF or CR. Lines and columns are
-// counted from 0.
+// Only the tabs and spaces at the start of a line ever change. Stripping and fitting empty blank
+// lines, and converting and shifting leave them as they are. Lines end with LF, CR LF or CR. Lines
+// and columns are counted from 0.
 
 pub module
 
@@ -210,7 +210,7 @@ pub fn shift(text: Str, block: Block, distance: Distance, style: Style, tab_widt
 
 // Re-indents the text by `new_unit`, with its least indented lines in column `target`. The old unit
 // is guessed unless it's given. It's refused if that guess is mixed, or if any line's parent would
-// change.
+// change. Blank lines are emptied, as in `strip_margin`.
 pub fn fit(
   text: Str,
   new_unit: FitUnit,
@@ -239,7 +239,7 @@ pub fn fit(
   }
 
   claim if succeeds { differ_only_in_indents(text, result) }
-  claim if succeeds { keeps_blanks(rows_of(text), rows_of(result)) }
+  claim if succeeds { empties_blanks(rows_of(text), rows_of(result)) }
   claim if succeeds { starts_of(result, tab_width) == wanted }
   claim if succeeds { nest_alike(before, starts_of(result, tab_width)) }
   claim if succeeds {
@@ -256,5 +256,5 @@ pub fn fit(
     tab_width,
   }
 
-  layout.with_indents(fitting.indents(layout, plan), :keep)
+  layout.with_indents(fitting.indents(layout, plan), :empty)
 }

@@ -6,7 +6,7 @@ import tasks
 
 test "each level becomes the new unit, and the least indented lines start at the target" {
   expect fit("    if a:\r\n      b\r\n  \r\n      if c:\r\n        d", :spaces(4), 8, 4)
-    == "        if a:\r\n            b\r\n  \r\n            if c:\r\n                d"
+    == "        if a:\r\n            b\r\n\r\n            if c:\r\n                d"
 }
 
 test "a line with no parent has its step counted from the margin" {
@@ -14,9 +14,23 @@ test "a line with no parent has its step counted from the margin" {
   expect fit("     a\n    b\n c", :tab, 4, 4, :spaces(2)) == "\t\t\ta\n\t   b\n\tc"
 }
 
-test "a text with only blank lines comes back unchanged" {
-  text = each("", " \t\n")
-  expect fit(text, :spaces(2), 4, 4) == text
+test "a text with only blank lines keeps just its line endings" {
+  expect fit("", :spaces(2), 4, 4) == ""
+  expect fit(" \t\n", :spaces(2), 4, 4) == "\n"
+}
+
+test "a fit empties blank lines, in a comment or a multi-line string too" {
+  expect fit("f() \{\n  /* a\n   \n   */\n  \n}\n", :tab, 4, 4)
+    == "\tf() \{\n\t\t/* a\n\n\t\t */\n\n\t}\n"
+  expect fit("s = '''\n  \n'''", :spaces(4), 2, 4) == "  s = '''\n\n  '''"
+}
+
+test "a fit empties the first and last lines, even if no other line moves" {
+  expect fit(" \u{feff}\t\na \n  b\t\n  ", :spaces(2), 0, 4) == " \u{feff}\na \n  b\t\n"
+}
+
+test "a fit doesn't join a CR and an LF into one line ending" {
+  expect fit("a\r \r\t \n \n  b\r \r\n", :tab, 4, 4) == "\ta\r\r\t \n\n\t\tb\r\r\n"
 }
 
 test "a level is written as a tab only if no space comes before it" {

@@ -37,6 +37,11 @@ fn rows_of(sketches: [Sketch]) -> List<Row> {
 
 fn text_of(rows: [Row]) -> Text { rows.map(row => row.indent + row.content).join("\n") }
 
+// The model's lines all end with an LF, so emptying one never joins two endings.
+fn emptied(rows: [Row]) -> List<Row> {
+  rows.map(row => if row.content == "" { Row { indent: "", content: "" } } else { row })
+}
+
 fn end_of(line: Str, tab_width: Int) -> Int {
   var column = 0
   for character in line.chars {
@@ -83,7 +88,7 @@ fn fitted(rows: [Row], request: Request) -> Text {
   }
 
   margin = rows.filter(row => row.content != "").map(row => end_of(row.indent, tab_width)).min()
-  var after = copy rows
+  var after = emptied(rows)
   for line, row in rows {
     if row.content == "" { continue }
     column = end_of(row.indent, tab_width)
@@ -177,8 +182,9 @@ test "fitting a text to its own margin and unit moves no line" (
   unit: Level,
   tab_width: Width,
 ) {
-  text = text_of(rows_of(sketches))
+  rows = rows_of(sketches)
+  text = text_of(rows)
   same = indentation.fit(text, unit, indentation.margin(text, tab_width), tab_width, unit)
   expect indentation.convert(same, :spaces, tab_width)
-    == indentation.convert(text, :spaces, tab_width)
+    == indentation.convert(text_of(emptied(rows)), :spaces, tab_width)
 }

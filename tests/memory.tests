@@ -70,7 +70,7 @@ test "a blank line's tabs aren't written out as spaces" {
 
 test "a fit writes nothing for blank lines, or before it's refused" {
   tasks.isolated(tasks.Limits { memory: 8 << 20 }, () => {
-    expect indentation.fit(" \t\n", :spaces(2), 1 << 48, 4) == " \t\n"
+    expect indentation.fit(" \t\n", :spaces(2), 1 << 48, 4) == "\n"
     expect indentation.fit(
       "a\n   b\n  c",
       :spaces(4),
