@@ -5,7 +5,9 @@ import ./brackets { heads_a_block }
 import ./columns
 import ./evidence { follows_anchor, head_of, opens_comment, step_from, vote_of, votes_of }
 import ./fitting { Plan }
-import ./indentation { Column, Distance, FitUnit, Style, TabWidth, detect, fit, shift }
+import ./indentation {
+  Column, Distance, FitUnit, Style, TabWidth, detect, fit, shift, strip_margin,
+}
 import ./letters { Swap }
 import ./nesting { is_under, parent_of }
 import ./placing { width_of }
@@ -238,5 +240,28 @@ pub proof fn a_lined_up_line_stays_lined_up(
   old_unit = placing.old_unit_of(given, detect(text, tab_width))
   if parent_of(starts_of(text, tab_width), line) is some(above) {
     placing.child_is_placed(text, line, above, Plan { old_unit, new_unit, target, tab_width })
+  }
+}
+
+// A linter would flag such a line.
+spec fn has_stray_whitespace(text: Str) -> Bool {
+  any row in rows_of(text) { row.content.size == 0 and row.indent.size > 0 }
+}
+
+// The exception for a blank line between a CR and an LF only arises in a text that has both.
+pub proof fn no_stray_whitespace_is_left(
+  text: Str,
+  given: FitUnit?,
+  new_unit: FitUnit,
+  target: Column,
+  tab_width: TabWidth,
+) {
+  spec endings = rows_of(text).map(row => row.ending)
+
+  require not (endings.has(['\r']) and endings.has(['\n']))
+
+  claim if strip_margin(text, tab_width) returns stripped { not has_stray_whitespace(stripped) }
+  claim if fit(text, new_unit, target, tab_width, given) returns fitted {
+    not has_stray_whitespace(fitted)
   }
 }
