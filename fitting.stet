@@ -128,8 +128,10 @@ fn steps_of(layout: Layout, starts: [Int?], parents: [Int?], plan: Plan) -> List
       if parents[child] is some(above) { shapes[above].cursor.column < shapes[child].column }
     }
 
-    // The lines from `at` on have their steps, and the others are still to do.
+    // The lines from `at` on have their steps.
     invariant every done in at..steps.size { is_step_of(steps[done], text, done, plan) }
+
+    // The others are still to do.
     invariant every left in 0..at { steps[left] is none }
 
     column = starts[at] else continue

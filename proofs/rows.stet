@@ -71,7 +71,6 @@ pub proof fn joined_reads_back(rows: [Row]) {
   if rows.size > 1 {
     rest = rows[1..]
     joined_reads_back(rest)
-    prove can_precede(rows[0], first_row(joined(rest)))
     first_row_reads_back(rows[0], joined(rest))
   }
 }
@@ -118,9 +117,10 @@ pub proof fn reindented_reads_back(text: [u8], rows: [Row]) {
   joined_reads_back(rows)
   preamble_is_whole(text)
 
-  // The first line's content didn't begin with a mark, so no indentation can give it a new
-  // preamble.
+  // The first line's content didn't begin with a mark.
   mark_is_in_content(body)
+
+  // So no indentation can give it a new preamble.
   mark_is_in_content(joined(rows))
   preamble_reads_back(text, joined(rows))
 }
