@@ -16,6 +16,9 @@ expect indentation.detect(code, tab_width) == :clear(:spaces(4))
 expect indentation.convert(code, :tabs, tab_width) == "if ready:\n\tstart()\n\twait()\n"
 expect indentation.strip_margin("    a\r\n      b\r\n", tab_width) == "a\r\n  b\r\n"
 
+// Stripping and fitting also empty blank lines.
+expect indentation.strip_margin("    a\n    \n      b\n", tab_width) == "a\n\n  b\n"
+
 // The body of line 0 can move left by two columns. By four, it would no longer be inside the `if`.
 expect indentation.shift(code, :body_of(0), -2, :spaces, tab_width) == "if ready:\n  start()\n  wait()\n"
 expect indentation.shift(code, :body_of(0), -4, :spaces, tab_width) fails :changes_parent(1)
@@ -31,10 +34,10 @@ expect indentation.fit(paste, :tab, 4, tab_width) == "\tif a:\n\t\tcall(x,\n\t\t
 |-|-|
 | `detect(text, tab_width)` | `:clear(unit)`, `:mixed(unit)` or `:missing`. A unit is `:tab` or `:spaces(count)`. |
 | `convert(text, style, tab_width)` | The text indented with `:spaces`, or with `:tabs` padded with spaces. |
-| `strip_margin(text, tab_width)` | The text without the columns that all its non-blank lines share. |
+| `strip_margin(text, tab_width)` | The text without the columns that all its non-blank lines share. Blank lines are emptied. |
 | `margin(text, tab_width)` | How many columns that is. |
 | `shift(text, block, distance, style, tab_width)` | The text with a block moved `distance` columns right, or left if that's negative. Lines that move are written in `style`. |
-| `fit(text, new_unit, target, tab_width, old_unit)` | The text indented by `new_unit`, with its least indented lines in column `target`. Leave out `old_unit` to have it guessed. |
+| `fit(text, new_unit, target, tab_width, old_unit)` | The text indented by `new_unit`, with its least indented lines in column `target`. Blank lines are emptied. Leave out `old_unit` to have it guessed. |
 | `parents(text, tab_width)` | Each line's parent, if it has one. |
 
 A block is `:all`, `:lines(start, end)` (without `end` itself), `:headed_by(line)` (a line and all
@@ -48,8 +51,10 @@ A fit fails with `:mixed_guess(unit)` or `:changes_parent(line)`, which is a `Fi
 - Lines and columns are counted from 0. A line ends with LF, CR LF or CR. As in an editor, a text
   that ends with a line ending has an empty line after it.
 - Whitespace is tabs and spaces. A tab goes to the next multiple of the tab width, from 1 to 16,384.
-- A line with only whitespace is blank. No call changes it, and it doesn't affect a margin, a parent
-  or a guess.
+- A line with only whitespace is blank. It doesn't affect a margin, a parent or a guess.
+- `strip_margin` and `fit` *empty* a blank line, by removing all its tabs and spaces (see "Limits"
+  for the one exception). `convert` and `shift` leave it as it is. Whitespace after a line's content
+  always stays.
 - A byte order mark at the start stays in front of the first line's indentation, and takes up no
   columns. So does one with only whitespace or other marks before it. A mark anywhere else is
   ordinary content.
@@ -124,12 +129,19 @@ otherwise it's spaces.
 - A fit takes a lined-up line for a level if its step is exactly one old unit. So from 4 spaces to
   2, `b):` under `if (a and` moves from column 4 to column 2, and is no longer lined up.
 - A fit moves the lines inside a multi-line string like any others, which can change its value.
+- A blank line inside a multi-line string is emptied like any other, by a strip or a fit. That can
+  change the string's value too.
+- A blank line that ends with an LF keeps its whitespace if the line before it ends with a lone CR,
+  as in `"a\r  \nb"`. Emptying it would join those two endings into one CR LF, and lose a line.
 
 ## What's proved
 These hold for every text and tab width, in any call that doesn't run out of memory. Columns and
 parents are as this page gives them, which isn't always how they look.
-- Converting, stripping, shifting and fitting change nothing but the indentation of non-blank lines,
-  and every line keeps its parent.
+- Converting, stripping, shifting and fitting change nothing but the whitespace at the start of
+  lines, and every line keeps its ending and its parent.
+- Converting and shifting leave blank lines as they are. Stripping and fitting empty them all, but
+  for one between a lone CR and an LF, which stays as it is. So they leave no whitespace on any
+  blank line, unless the text has both of those endings.
 - Converting keeps each non-blank line's column, and writes it in the style that was asked for.
 - Stripping moves every non-blank line left by the margin and leaves no margin. Stripping twice is
   the same as stripping once.
@@ -148,7 +160,7 @@ parents are as this page gives them, which isn't always how they look.
 - After a fit, a line that was one old unit beyond its parent is one new unit beyond it, and any
   other line that was lined up still is. Neither is promised if its parent opens a comment.
 - Fitting a text at its own margin, with the same old and new unit, is never refused and leaves
-  every line in its column.
+  every non-blank line in its column.
 - The non-blank lines that are nested under a line are just its children, their children and so on.
 - `parents` and `margin` return what their definitions say.
 - `detect` follows the rule above from the text to the guess: which lines are ignored, how the
