@@ -188,8 +188,8 @@ given. No proof says that a guess is the unit that the text's author meant.
   plain model that shares no code with them.
 - A unit's `style()` and `width(tab_width)`, the wording of a refusal, and the demo.
 - Speed and memory, which grow in step with the text and the result. By hand, each call took under
-  a second and 500 MB on 100 MB of source code. Each line costs up to about 160 bytes, so 10 MB of
-  nothing but line endings takes over 1 GB.
+  1.5 seconds and 800 MB on 100 MB of source code in 4 million lines. Each line costs up to about
+  160 bytes, so 10 MB of nothing but line endings takes over 1 GB.
 
 ## What's checked at run time
 A tab width outside its range, or a shift of more than 2^48 columns to the right, is a caller's
