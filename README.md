@@ -135,53 +135,73 @@ otherwise it's spaces.
   as in `"a\r  \nb"`. Emptying it would join those two endings into one CR LF, and lose a line.
 
 ## What's proved
-These hold for every text and tab width, in any call that doesn't run out of memory. Columns and
-parents are as this page gives them, which isn't always how they look.
+These hold for every text and tab width, in any call that doesn't run out of memory.
+
+They're about columns and parents as this page defines them, which isn't always how they look or how
+a language reads them. **No proof says that code still means the same,** or that a guess is the unit
+that its author meant. Any call that rewrites a text can change a multi-line string. And a fit can
+move two lines of one column to different columns, if a less indented line comes between them. So in
+Python, an oddly indented comment can make the next statement land in another block.
+[REVIEWS.md](REVIEWS.md) shows that, and a YAML list that a fit breaks.
+
+### Every rewrite
 - Converting, stripping, shifting and fitting change nothing but the whitespace at the start of
   lines, and every line keeps its ending and its parent.
-- Converting and shifting leave blank lines as they are. Stripping and fitting empty them all, but
-  for one between a lone CR and an LF, which stays as it is. So they leave no whitespace on any
-  blank line, unless the text has both of those endings.
+- Converting and shifting leave blank lines as they are. Stripping and fitting empty them, except
+  that one between a lone CR and an LF stays as it is.
+- A byte order mark at the start stays, with any whitespace in front of it, even on a blank line.
+
+### Converting and stripping
 - Converting keeps each non-blank line's column, and writes it in the style that was asked for.
 - Stripping moves every non-blank line left by the margin and leaves no margin. Stripping twice is
   the same as stripping once.
-- Stripping keeps the rest of a line's indentation as it was written, if the margin can be cut off
-  its front and leave the right width. Otherwise it's rewritten in tabs padded with spaces. If the
-  indentation has no tab, or the margin ends at a tab stop, it only ever loses bytes from its front.
+- Stripping cuts the margin off the front of a line's indentation, and keeps the rest as it was
+  written. If no cut leaves the right width, the indentation is rewritten in tabs padded with
+  spaces. That only happens if it has a tab and the margin ends between tab stops.
+
+### Shifting
 - A shift is refused exactly when its block isn't in the text, a line would pass the left edge or a
-  parent would change. Otherwise the block's non-blank lines move by just the distance that was
-  asked for, and the other lines stay as they were. Lines that move are written in the given style.
-- A refusal gives the first of those three reasons that applies, and the first line that it's true
-  of.
+  parent would change. The refusal gives the first of those reasons that applies, and the first line
+  at fault.
+- Otherwise the block's non-blank lines move by just the distance that was asked for, and the other
+  lines stay as they were. Lines that move are written in the given style.
 - A whole text can always move right, and left by as much as its margin.
-- A fit is refused exactly when it needs the guess and that's mixed, or a parent would change. The
-  refusal has the guess's unit, or the first such line. Otherwise each non-blank line is placed and
-  written by the rules above, and the least indented ones start in the target column.
+- The non-blank lines that are nested under a line are just its children, their children and so on.
+
+### Fitting
+- A fit is refused exactly when no old unit is given and the guess is mixed, or when a parent would
+  change. The refusal has the guess's unit, or the first line whose parent would change.
+- Otherwise each non-blank line is placed and written as "How a text is fitted" says, and the least
+  indented ones start in the target column.
 - After a fit, a line that was one old unit beyond its parent is one new unit beyond it, and any
   other line that was lined up still is. Neither is promised if its parent opens a comment.
 - Fitting a text at its own margin, with the same old and new unit, is never refused and leaves
   every non-blank line in its column.
-- The non-blank lines that are nested under a line are just its children, their children and so on.
-- `parents` and `margin` return what their definitions say.
-- `detect` follows the rule above from the text to the guess: which lines are ignored, how the
-  others vote, whether they mix styles, and which unit wins. A tie goes to the one that comes first.
-- Call a line a *body* if its parent closes all its brackets or ends with an opening one, and
-  doesn't open a comment. A body always votes. If one body's indentation has a tab and another's
-  begins with a space, the guess is `:mixed`.
+
+### Guessing
+A *body* here is a line whose parent closes all its brackets or ends with an opening one, and
+doesn't open a comment.
+- `detect` follows "How the unit is guessed": which lines are ignored, how the others vote, whether
+  they mix styles, and which unit wins. A tie goes to the unit that comes first in the text.
+- A body always votes. If one body's indentation has a tab and another's begins with a space, the
+  guess is `:mixed`.
 - A guess never names a unit that the text doesn't show. It's a tab only if a non-blank line is
   indented with one, and some spaces only if a line is just that many columns beyond its parent.
 - A text that has a body gets a `:clear` guess if it's indented only with tabs, or only with spaces
   and always by the same step of up to 8. If that step is wider, it's the unit of a `:mixed` guess.
 - A `:clear` guess is a tab or from 1 to 8 spaces.
-- Putting one letter in place of another never changes the guess. A letter here is one in ASCII, or
-  any code point outside ASCII but the byte order mark.
+- Putting one letter in place of another never changes the guess. A letter here is an ASCII letter,
+  or any code point outside ASCII but the byte order mark.
+
+### The rest
+- `parents` returns each line's parent. `margin` returns the column of the least indented non-blank
+  line, or 0 if there's none.
 - Every call ends, no index is out of range, and no column overflows. For a fit's new columns,
-  that's checked on every call (see below).
+  overflow is checked on every call (see "What's checked at run time").
 
 The claims are on the calls themselves, in [indentation.stet](indentation.stet) and
-[proved.stet](proved.stet). They stop at their definitions, which are the `spec fn`s that say what a
-line, a column, a parent, a block, a vote and a level are, and they take Stet's standard library as
-given. No proof says that a guess is the unit that the text's author meant.
+[proved.stet](proved.stet). They take two things as given: Stet's standard library, and the
+definitions (`spec fn`s) of a line, a column, a parent, a block, a vote and a level.
 
 ## What's only tested
 - That those definitions mean what this page says. Every call is compared with examples, and with a
