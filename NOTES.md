@@ -1,12 +1,7 @@
 # Notes
 
 ## Open questions
-- **What should become of a blank line that ends with an LF, after a line that ends with a lone
-  CR?** The ticket has a strip and a fit empty every blank line. But emptying the one in
-  `"a\r  \nb"` gives `"a\r\nb"`, where two endings have become one CR LF. A line is lost and the
-  later ones are renumbered, against rules 1 and 2. So that line keeps all its whitespace, as it did
-  before. It could be cut to one space, which a linter would still flag. Emptying it would take an
-  exception to rule 1, such as changing one of the two endings.
+None.
 
 ## Rules that must always hold
 1. Nothing in my text changes but the whitespace at the start of its lines. Line endings stay as
@@ -30,7 +25,7 @@
 ## Other rules
 - A strip or a fit empties a blank line whatever the margin or the target is, and even if no other
   line moves. It does so in a comment, on the first or last line, and in a text that's all blank.
-  The one exception is in the question above.
+  The one exception is a blank line between a lone CR and an LF, which keeps all its whitespace.
 - Stripping a margin keeps the rest of a line's indentation as it was written, when that still has
   the right width. Otherwise the line had a tab, and it's rewritten in tabs padded with spaces.
 - A shift that would nest a line under its sibling is refused, though an editor's Tab key allows it.
