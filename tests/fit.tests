@@ -127,6 +127,35 @@ test "a bracket after a tab moves as that tab's stop does" {
     == "  é(\tg(\th(a,\n              b),\n          c),\n    d)"
 }
 
+test "lines that were level stay level across an oddly indented one, or the fit is refused" {
+  text = "def f(a):\n    if a:\n        g()\n  # note\n    return 1\n"
+  expect fit(text, :spaces(2), 0, 4, :spaces(4)) fails :changes_parent(4)
+  expect fit(text, :spaces(8), 0, 4, :spaces(4))
+    == "def f(a):\n        if a:\n                g()\n  # note\n        return 1\n"
+}
+
+test "a line is written as its twin is, and its children are written from that" {
+  expect fit("def f():\n    '''a\n   '''\n    if b:\n        c\n", :tab, 4, 4, :spaces(4))
+    == "\tdef f():\n\t\t'''a\n\t   '''\n\t\tif b:\n\t\t\tc\n"
+}
+
+test "whether a line is even is counted from the margin, and not from its parent" {
+  expect fit(" a:\n   b:\n     c\n  # x\n    # y\n     d\n", :spaces(4), 0, 4, :spaces(2))
+    == "a:\n    b:\n        c\n # x\n     # y\n        d\n"
+}
+
+test "a line has no twin beyond a less indented even line" {
+  expect fit("a:\n    b\nif c and\n   d:\n    e\n    f\n", :spaces(2), 0, 4, :spaces(4))
+    == "a:\n  b\nif c and\n   d:\n    e\n    f\n"
+}
+
+test "a line that's lined up, or under the start of a comment, doesn't follow its twin" {
+  expect fit("a\n    b\n  f(x,\n    y)\n", :spaces(8), 0, 4, :spaces(4))
+    == "a\n        b\n  f(x,\n    y)\n"
+  expect fit("a\n    b\n  /* x\n    y */\n", :spaces(8), 0, 4, :spaces(4))
+    == "a\n        b\n  /* x\n    y */\n"
+}
+
 test "lines inside a multi-line string move like any others" {
   expect fit("s = '''\n  a\n'''", :spaces(4), 2, 4) == "  s = '''\n      a\n  '''"
 }
