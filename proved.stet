@@ -9,7 +9,7 @@ import ./indentation {
   Column, Distance, FitUnit, Style, TabWidth, detect, fit, shift, strip_margin,
 }
 import ./letters { Swap }
-import ./nesting { is_under, parent_of }
+import ./nesting { is_left_of, is_under, parent_of }
 import ./placing { width_of }
 import ./rows { rows_of, starts_of }
 import ./shifting
@@ -240,6 +240,41 @@ pub proof fn a_lined_up_line_stays_lined_up(
   old_unit = placing.old_unit_of(given, detect(text, tab_width))
   if parent_of(starts_of(text, tab_width), line) is some(above) {
     placing.child_is_placed(text, line, above, Plan { old_unit, new_unit, target, tab_width })
+  }
+}
+
+// Holds if `line` starts a whole number of units beyond the margin.
+spec fn is_even(text: Str, line: Int, unit: FitUnit, tab_width: TabWidth) -> Bool {
+  starts = starts_of(text, tab_width)
+  starts.get(line) is some(some(column))
+    and (column - nesting.margin_of(starts)) % width_of(unit, tab_width) == 0
+}
+
+// Two statements of a block stay in one column, whatever oddly indented lines come between them.
+pub proof fn level_lines_stay_level(
+  text: Str,
+  twin: Int,
+  line: Int,
+  old_unit: FitUnit,
+  given: FitUnit?,
+  new_unit: FitUnit,
+  target: Column,
+  tab_width: TabWidth,
+) {
+  spec before = starts_of(text, tab_width)
+
+  require given == some(old_unit) or (given is none and detect(text, tab_width) == :clear(old_unit))
+  require 0 <= twin < line < before.size and before[twin] == before[line]
+  require is_even(text, line, old_unit, tab_width)
+  require every between in twin + 1..line {
+    not is_even(text, between, old_unit, tab_width) or is_left_of(before[line], before[between])
+  }
+
+  require not is_lined_up(text, line, tab_width)
+  require not (head_of(text, line, tab_width) is some(head) and opens_comment(head.content))
+
+  claim if fit(text, new_unit, target, tab_width, given) returns fitted {
+    starts_of(fitted, tab_width)[line] == starts_of(fitted, tab_width)[twin]
   }
 }
 
