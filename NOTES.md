@@ -1,7 +1,11 @@
 # Notes
 
 ## Open questions
-None.
+- **Should a fit be refused if it moves a block's first line out of that block?** That line has no
+  twin, so after an oddly indented comment it keeps its step from the comment. From 4 spaces to 8,
+  `"a:\n    b:\n  # x\n        c\n"` gets both `b:` and `c` in column 8, which Python rejects. Every
+  parent is kept, so today it goes through. Refusing it would take a rule that even lines also keep
+  their parents among themselves.
 
 ## Rules that must always hold
 1. Nothing in my text changes but the whitespace at the start of its lines. Line endings stay as
@@ -21,6 +25,8 @@ None.
     that parent opens a comment.
 11. Fitting a text at its own margin, with the same old and new unit, is never refused and leaves
     every non-blank line in its column.
+12. After a fit, a line starts in the same column as its twin, unless it was lined up or its parent
+    opens a comment.
 
 ## Other rules
 - A strip or a fit empties a blank line whatever the margin or the target is, and even if no other

@@ -95,8 +95,12 @@ guess is `:mixed(:spaces(24))`.
 ## How a text is fitted
 An old unit that's given is used, whatever the guess would be. Otherwise a clear guess is used, and
 a mixed one is refused with its unit, which an editor can offer to its user. If the guess is missing
-there's no old unit, so rules 2 and 4 never apply. A unit's width is its count of spaces, or the tab
-width for a tab.
+there's no old unit, so rules 2, 4 and 5 never apply. A unit's width is its count of spaces, or the
+tab width for a tab.
+
+A non-blank line is *even* if it starts a whole number of old units beyond the margin, counting
+zero. For an even line, take the nearest earlier even line that's indented no more than it. If the
+two start in the same column, that's its *twin*.
 
 A non-blank line's *step* is how many columns it starts beyond its parent. It's placed from its
 parent's new column, by the first of these that applies:
@@ -106,16 +110,17 @@ parent's new column, by the first of these that applies:
 3. If it's lined up, it starts just after the same bracket, wherever that bracket now is.
 4. If its step is a multiple of the old unit's width, that's so many levels, and each becomes the
    new unit's width.
-5. Otherwise it keeps its step.
+5. If it has a twin, it gets its twin's new indentation.
+6. Otherwise it keeps its step.
 
 A line with no parent has its step counted from the text's margin, and is placed from the target
-column by rules 2, 4 and 5. If any line's parent would change, the fit is refused for the first such
+column by rules 2, 4 and 6. If any line's parent would change, the fit is refused for the first such
 line.
 
 For a new unit of spaces, all indentation is spaces. For a tab, the target column is written in tabs
-padded with spaces. Each line gets its parent's new indentation, or the target column's, and then
-its own step. That's a tab for each level if it's made of levels and no space comes before it, and
-otherwise it's spaces.
+padded with spaces. A line that's placed by rule 5 is written as its twin is. Any other line gets
+its parent's new indentation, or the target column's, and then its own step. That's a tab for each
+level if it's made of levels and no space comes before it, and otherwise it's spaces.
 
 ## Limits
 - A wide or combining character is one column, whatever an editor shows. So under `名前(x,` a line is
@@ -128,6 +133,12 @@ otherwise it's spaces.
   so the first line counts as less indented than it looks.
 - A fit takes a lined-up line for a level if its step is exactly one old unit. So from 4 spaces to
   2, `b):` under `if (a and` moves from column 4 to column 2, and is no longer lined up.
+- A fit can still separate level lines if a less indented even line comes between them, as in a
+  multi-line string. From 4 spaces to 8, `"f:\n    s = '''\na\n  b'''\n    t\n"` gets `s` in column 8
+  and leaves `t` in column 4. Lines that aren't even have no twins, so it can separate those too.
+- The first line of a block has no twin. If an oddly indented comment comes just before it, it keeps
+  its step from that comment. So from 4 spaces to 8, `"a:\n    b:\n  # x\n        c\n"` gets both `b:`
+  and `c` in column 8.
 - A fit moves the lines inside a multi-line string like any others, which can change its value.
 - A blank line inside a multi-line string is emptied like any other, by a strip or a fit. That can
   change the string's value too.
@@ -139,10 +150,8 @@ These hold for every text and tab width, in any call that doesn't run out of mem
 
 They're about columns and parents as this page defines them, which isn't always how they look or how
 a language reads them. **No proof says that code still means the same,** or that a guess is the unit
-that its author meant. Any call that rewrites a text can change a multi-line string. And a fit can
-move two lines of one column to different columns, if a less indented line comes between them. So in
-Python, an oddly indented comment can make the next statement land in another block.
-[REVIEWS.md](REVIEWS.md) shows that, and a YAML list that a fit breaks.
+that its author meant. Any call that rewrites a text can change a multi-line string. "Limits" has other
+ways in which a call can break working code.
 
 ### Every rewrite
 - Converting, stripping, shifting and fitting change nothing but the whitespace at the start of
@@ -175,6 +184,8 @@ Python, an oddly indented comment can make the next statement land in another bl
   indented ones start in the target column.
 - After a fit, a line that was one old unit beyond its parent is one new unit beyond it, and any
   other line that was lined up still is. Neither is promised if its parent opens a comment.
+- After a fit, a line starts in the same column as its twin, unless it was lined up or its parent
+  opens a comment.
 - Fitting a text at its own margin, with the same old and new unit, is never refused and leaves
   every non-blank line in its column.
 
@@ -201,7 +212,7 @@ doesn't open a comment.
 
 The claims are on the calls themselves, in [indentation.stet](indentation.stet) and
 [proved.stet](proved.stet). They take two things as given: Stet's standard library, and the
-definitions (`spec fn`s) of a line, a column, a parent, a block, a vote and a level.
+definitions (`spec fn`s) of a line, a column, a parent, a block, a vote, a level and a twin.
 
 ## What's only tested
 - That those definitions mean what this page says. Every call is compared with examples, and with a

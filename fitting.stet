@@ -34,8 +34,9 @@ Refusal is Shown {
 // What a fit is to do. There's no old unit if none was given and the guess is missing.
 pub data Plan { old_unit: FitUnit?, new_unit: FitUnit, target: Column, tab_width: TabWidth }
 
-// How far a line starts beyond its parent, or beyond the margin if it has none.
-type Step = levels(Int) | columns(Int) | past_tab(PastTab)
+// How far a line starts beyond its parent, or beyond the margin if it has none. Or it's level with
+// an earlier line, its twin.
+type Step = levels(Int) | columns(Int) | past_tab(PastTab) | level_with(Int)
 
 // A line that's lined up after a bracket with a tab before it. The parent's first tab comes `lead`
 // columns into its content, and the line starts `rest` columns beyond that tab's stop. Wherever the
@@ -87,9 +88,15 @@ pub fn indents(layout: Layout, plan: Plan) -> List<Text> fails Refusal {
   starts = layout.columns(plan.tab_width)
   parents = nesting.parents(starts)
   steps = steps_of(layout, starts, parents, plan)
-  moved = placed(parents, steps, plan)
+
+  // A line is placed and written from its base line, which is its parent unless it follows a twin.
+  bases = List.filled_by(steps.size, line => {
+    if steps[line] is some(:level_with(twin)) { some(twin) } else { parents[line] }
+  })
+
+  moved = placed(bases, steps, plan)
   prove every line in 0..moved.size { moved[line] == wanted(text, plan)[line] } by {
-    placed_as_wanted(text, parents, steps, moved, plan, line)
+    placed_as_wanted(text, bases, steps, moved, plan, line)
   }
 
   prove moved == wanted(text, plan)
@@ -100,7 +107,7 @@ pub fn indents(layout: Layout, plan: Plan) -> List<Text> fails Refusal {
     if after[line] != parent { fail :changes_parent(line) }
   }
 
-  written(parents, steps, moved, plan)
+  written(bases, steps, moved, plan)
 }
 
 // Returns each line's step, or none for a blank line.
@@ -116,6 +123,11 @@ fn steps_of(layout: Layout, starts: [Int?], parents: [Int?], plan: Plan) -> List
   claim every line, step in result { is_step_of(step, text, line, plan) }
 
   margin = nesting.margin(starts)
+  twins = nesting.twins(even_only(starts, margin, plan))
+  prove every line, twin in twins {
+    twin == nesting.twin_of(placing.even_only(starts, plan), line)
+  }
+
   leads = layout.lines.map(line => columns.width_before_tab(line.content))
   var shapes = layout.lines.map(line => shape_of(line, plan.tab_width))
   var steps = List<Step?>.filled(starts.size, none)
@@ -136,17 +148,37 @@ fn steps_of(layout: Layout, starts: [Int?], parents: [Int?], plan: Plan) -> List
 
     column = starts[at] else continue
     steps[at] = match parent {
-      some(above) => step_under(edit shapes[above], leads[above], column, plan)
+      some(above) => step_under(edit shapes[above], leads[above], column, twins[at], plan)
       none => measured(column - margin, plan)
     }
+
+    prove steps[at] is some(step) and step.twin() == placing.followed_twin(text, at, plan)
+    prove steps[at] is some(step) and step.level_count() == levels_of(text, at, plan)
+    prove is_step_of(steps[at], text, at, plan)
   }
 
   steps
 }
 
+// Keeps the columns that are a whole number of old units beyond the margin. Only the lines that
+// start in those can be twins.
+fn even_only(starts: [Int?], margin: Int, plan: Plan) -> List<Int?> {
+  proved require margin == nesting.margin_of(starts) and margin >= 0
+  claim result == placing.even_only(starts, plan)
+
+  starts.map(start => {
+    if start is some(column) and measured(column - margin, plan) is :levels(_) {
+      start
+    } else {
+      none
+    }
+  })
+}
+
 // The step of a child of `head` that starts in `column`. One level comes before lining up, since a
-// body often starts just after a bracket that's open, and several levels come after it.
-fn step_under(edit head: Shape, lead: Int, column: Int, plan: Plan) -> Step {
+// body often starts just after a bracket that's open, and several levels come after it. A twin
+// only counts if none of those applies.
+fn step_under(edit head: Shape, lead: Int, column: Int, twin: Int?, plan: Plan) -> Step {
   proved require head.has_counted(plan.tab_width)
   proved require 0 <= head.column and head.cursor.column < column <= max_column
   proved require head.opens_comment == evidence.opens_comment(head.content)
@@ -156,8 +188,10 @@ fn step_under(edit head: Shape, lead: Int, column: Int, plan: Plan) -> Step {
   claim head.has_counted(plan.tab_width) and head.cursor.column < column
   claim result.is_sound()
   claim result.level_count() == placing.levels_under(head.content, head.column, column, plan)
+  claim result.twin()
+    == if placing.is_left_to_twin(head.content, head.column, column, plan) { twin } else { none }
   claim every base: Int {
-    if base >= 0 {
+    if base >= 0 and result.twin() is none {
       result.reach(base, plan)
         == placing.column_under(head.content, head.column, column, base, plan)
     }
@@ -170,7 +204,10 @@ fn step_under(edit head: Shape, lead: Int, column: Int, plan: Plan) -> Step {
   distance = column - head.column
   if head.opens_comment { return :columns(distance) }
   step = measured(distance, plan)
-  if step is :levels(1) or not is_alignment(edit head, column, plan.tab_width) { return step }
+  if step is :levels(1) { return step }
+  if not is_alignment(edit head, column, plan.tab_width) {
+    return if step is :columns(_) and twin is some(line) { :level_with(line) } else { step }
+  }
 
   // A bracket with no tab before it moves just as its line does.
   if distance <= lead { return :columns(distance) }
@@ -192,24 +229,25 @@ fn measured(step: Int, plan: Plan) -> Step {
 }
 
 // Returns each line's new column, or none for a blank line.
-fn placed(parents: [Int?], steps: [Step?], plan: Plan) -> List<Int?> {
-  proved require can_be_placed(parents, steps)
-  claim result.size == steps.size and are_placed(result, parents, steps, plan)
+fn placed(bases: [Int?], steps: [Step?], plan: Plan) -> List<Int?> {
+  proved require can_be_placed(bases, steps)
+  claim result.size == steps.size and are_placed(result, bases, steps, plan)
 
   var moved = List<Int?>()
   for at, found in steps {
-    invariant moved.size == at and are_placed(moved, parents, steps, plan)
+    invariant moved.size == at and are_placed(moved, bases, steps, plan)
 
     step = found else {
       moved.push(none)
       continue
     }
 
-    base = new_base(parents[at], moved, plan)
+    base = new_base(bases[at], moved, plan)
     column = match step {
       :levels(count) => i128(base) + i128(count) * plan.new_unit.width(plan.tab_width)
       :columns(count) => i128(base) + count
       :past_tab(PastTab { lead, rest }) => i128(next_stop(base + lead, plan.tab_width)) + rest
+      :level_with(_) => i128(base)
     }
 
     // Even in the widest tabs, no text can reach this far.
@@ -221,27 +259,25 @@ fn placed(parents: [Int?], steps: [Step?], plan: Plan) -> List<Int?> {
 }
 
 // The column that a line is placed from.
-fn new_base(parent: Int?, moved: [Int?], plan: Plan) -> Int {
-  proved require if parent is some(above) { 0 <= above < moved.size }
-  claim result == base_of(parent, moved, plan)
+fn new_base(base_line: Int?, moved: [Int?], plan: Plan) -> Int {
+  proved require if base_line is some(above) { 0 <= above < moved.size }
+  claim result == base_of(base_line, moved, plan)
 
-  if parent is some(above) and moved[above] is some(column) { column } else { plan.target }
+  if base_line is some(above) and moved[above] is some(column) { column } else { plan.target }
 }
 
-// Each line gets its parent's indentation and then its own step. So spaces that line it up stay
+// Each line gets its base line's indentation and then its own step. So spaces that line it up stay
 // spaces, and it stays lined up at any tab width.
-fn written(parents: [Int?], steps: [Step?], moved: [Int?], plan: Plan) -> List<Text> {
-  proved require can_be_placed(parents, steps)
-  proved require moved.size == steps.size and are_placed(moved, parents, steps, plan)
+fn written(bases: [Int?], steps: [Step?], moved: [Int?], plan: Plan) -> List<Text> {
+  proved require can_be_placed(bases, steps)
+  proved require moved.size == steps.size and are_placed(moved, bases, steps, plan)
   claim result.size == moved.size
   claim every indent in result { columns.is_indent(indent) }
   claim every at, start in moved {
     if start is some(column) { columns.column_after(result[at], plan.tab_width) == column }
   }
 
-  claim every at, start in moved {
-    start is none or is_written(result, parents, steps, at, plan)
-  }
+  claim every at, start in moved { start is none or is_written(result, bases, steps, at, plan) }
 
   var done = List<Text>()
   for at, start in moved {
@@ -252,7 +288,7 @@ fn written(parents: [Int?], steps: [Step?], moved: [Int?], plan: Plan) -> List<T
     }
 
     invariant every line in 0..at {
-      moved[line] is none or is_written(done, parents, steps, line, plan)
+      moved[line] is none or is_written(done, bases, steps, line, plan)
     }
 
     column = start else {
@@ -260,7 +296,7 @@ fn written(parents: [Int?], steps: [Step?], moved: [Int?], plan: Plan) -> List<T
       continue
     }
 
-    indent = match parents[at] {
+    indent = match bases[at] {
       some(above) => done[above]
       none => columns.spelled(plan.target, plan.new_unit.style(), plan.tab_width)
     }
@@ -271,7 +307,7 @@ fn written(parents: [Int?], steps: [Step?], moved: [Int?], plan: Plan) -> List<T
       none
     }
 
-    done.push(extended(indent, column - new_base(parents[at], moved, plan), levels, plan.tab_width))
+    done.push(extended(indent, column - new_base(bases[at], moved, plan), levels, plan.tab_width))
   }
 
   done

@@ -83,6 +83,66 @@ pub fn parents(starts: [Int?]) -> List<Int?> {
   found
 }
 
+// Holds if `line` is non-blank, and is indented no more than `other`.
+pub spec fn is_no_further(line: Int?, other: Int?) -> Bool {
+  line is some(left) and other is some(right) and left <= right
+}
+
+// The nearest earlier non-blank line that's indented no more than `line`.
+spec fn nearest_no_further(starts: [Int?], line: Int) -> Int? {
+  require 0 <= line < starts.size
+
+  starts[..line].find_last_where(start => is_no_further(start, starts[line]))
+}
+
+// That line is its twin, if the two start in the same column.
+pub spec fn twin_of(starts: [Int?], line: Int) -> Int? {
+  require 0 <= line < starts.size
+  claim if result is some(twin) {
+    0 <= twin < line and starts[twin] == starts[line] and starts[line] is not none
+  }
+
+  at = nearest_no_further(starts, line) else return none
+  if starts[at] == starts[line] { at } else { none }
+}
+
+pub fn twins(starts: [Int?]) -> List<Int?> {
+  claim result.size == starts.size
+  claim every line in 0..starts.size { result[line] == twin_of(starts, line) }
+
+  var nearest = List<Int?>(), previous: Int? = none
+  for line, start in starts {
+    invariant nearest.size == line
+    invariant every done in 0..line { nearest[done] == nearest_no_further(starts, done) }
+    invariant every blank in (previous else -1) + 1..line { starts[blank] is none }
+
+    column = start else {
+      nearest.push(none)
+      continue
+    }
+
+    // As in `parents`, a line that's passed over is never looked at again.
+    var candidate = previous
+    while candidate is some(at) and starts[at] is some(other) and other > column {
+      invariant if candidate is some(next) { 0 <= next < line and starts[next] is not none }
+      invariant every passed in (candidate else -1) + 1..line {
+        not is_no_further(starts[passed], start)
+      }
+
+      decreases (candidate else -1) + 1
+
+      candidate = nearest[at]
+    }
+
+    nearest.push(candidate)
+    previous = line
+  }
+
+  List.filled_by(starts.size, line => {
+    if nearest[line] is some(at) and starts[at] == starts[line] { some(at) } else { none }
+  })
+}
+
 // The column of the least indented line, or 0 if all the lines are blank.
 pub spec fn margin_of(starts: [Int?]) -> Int {
   claim every start in starts {

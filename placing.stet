@@ -8,7 +8,7 @@ import ./columns { TabWidth, column_after, column_reached }
 import ./evidence { follows_anchor, opens_comment }
 import ./fitting { FitUnit, Plan }
 import ./guessing { Guess, Unit }
-import ./nesting { margin_of, parent_of }
+import ./nesting { margin_of, parent_of, twin_of }
 import ./rows { Row, rows_of, starts_of }
 
 pub spec fn width_of(unit: Unit, tab_width: TabWidth) -> Int {
@@ -78,13 +78,58 @@ pub spec fn levels_of(text: Str, line: Int, plan: Plan) -> Int? {
   levels_under(rows_of(text)[above].content, old_column(text, above, plan), column, plan)
 }
 
+// Keeps the columns of the even lines, which start a whole number of old units beyond the margin.
+// The other lines count as blank.
+pub spec fn even_only(starts: [Int?], plan: Plan) -> [Int?] {
+  unit = plan.old_unit else return starts.map(_ => none)
+  width = width_of(unit, plan.tab_width)
+  margin = margin_of(starts)
+  starts.map(start => if start is some(column) and (column - margin) % width == 0 {
+    start
+  } else {
+    none
+  })
+}
+
+// Holds if none of the rules that come before the twin's applies to a line in `column`.
+pub spec fn is_left_to_twin(content: [u8], start: Int, column: Int, plan: Plan) -> Bool {
+  not opens_comment(content)
+    and not follows_anchor(column, start, content, plan.tab_width)
+    and multiple_of(column - start, plan) is none
+}
+
+// The twin that a line takes its indentation from, if it does. An even line with no parent doesn't,
+// since its step is made of levels.
+pub spec fn followed_twin(text: Str, line: Int, plan: Plan) -> Int? {
+  require 0 <= line < rows_of(text).size
+  claim if result is some(twin) { 0 <= twin < line and rows_of(text)[twin].content.size > 0 }
+
+  above = parent_of(starts_of(text, plan.tab_width), line) else return none
+  start = old_column(text, above, plan)
+  if is_left_to_twin(rows_of(text)[above].content, start, old_column(text, line, plan), plan) {
+    twin_of(even_only(starts_of(text, plan.tab_width), plan), line)
+  } else {
+    none
+  }
+}
+
+// The line that a line is placed from, which is the twin that it follows or else its parent.
+pub spec fn base_line(text: Str, line: Int, plan: Plan) -> Int? {
+  require 0 <= line < rows_of(text).size
+  claim if result is some(at) { 0 <= at < line and rows_of(text)[at].content.size > 0 }
+
+  followed_twin(text, line, plan) else parent_of(starts_of(text, plan.tab_width), line)
+}
+
 // Where a non-blank line goes if it's placed from column `base`.
 pub spec fn column_from(base: Int, text: Str, line: Int, plan: Plan) -> Int {
   require 0 <= line < rows_of(text).size
 
   starts = starts_of(text, plan.tab_width)
   column = old_column(text, line, plan)
-  if parent_of(starts, line) is some(above) {
+  if followed_twin(text, line, plan) is not none {
+    base
+  } else if parent_of(starts, line) is some(above) {
     column_under(rows_of(text)[above].content, old_column(text, above, plan), column, base, plan)
   } else if levels_of(text, line, plan) is some(count) {
     base + count * width_of(plan.new_unit, plan.tab_width)
@@ -93,13 +138,13 @@ pub spec fn column_from(base: Int, text: Str, line: Int, plan: Plan) -> Int {
   }
 }
 
-// A non-blank line is placed from its parent's new column, or from the target if it has no parent.
+// A non-blank line is placed from its base line's new column, or from the target if it has none.
 pub spec fn new_column(text: Str, line: Int, plan: Plan) -> Int {
   require 0 <= line < rows_of(text).size
   decreases line
 
-  parent = parent_of(starts_of(text, plan.tab_width), line)
-  base = if parent is some(above) { new_column(text, above, plan) } else { plan.target }
+  earlier = base_line(text, line, plan)
+  base = if earlier is some(at) { new_column(text, at, plan) } else { plan.target }
   column_from(base, text, line, plan)
 }
 
@@ -122,12 +167,11 @@ pub spec fn extends(indent: [u8], base: [u8], can_be_tabs: Bool) -> Bool {
   base.size <= indent.size and indent == base + repeated_byte(byte, indent.size - base.size)
 }
 
-// Holds if a non-blank line has its parent's indentation, or the target's, and then its own step.
-// Where it goes decides how long that is.
+// Holds if a non-blank line has its base line's indentation, or the target's, and then its own
+// step. Where it goes decides how long that is.
 pub spec fn is_written(indents: [[u8]], text: Str, line: Int, plan: Plan) -> Bool {
   require 0 <= line < rows_of(text).size and indents.size == rows_of(text).size
 
-  parent = parent_of(starts_of(text, plan.tab_width), line)
-  base = if parent is some(above) { indents[above] } else { target_indent(plan) }
+  base = if base_line(text, line, plan) is some(at) { indents[at] } else { target_indent(plan) }
   extends(indents[line], base, plan.new_unit is :tab and levels_of(text, line, plan) is not none)
 }

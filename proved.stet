@@ -276,6 +276,10 @@ pub proof fn level_lines_stay_level(
   claim if fit(text, new_unit, target, tab_width, given) returns fitted {
     starts_of(fitted, tab_width)[line] == starts_of(fitted, tab_width)[twin]
   }
+
+  plan = Plan { old_unit, new_unit, target, tab_width }
+  prove nesting.twin_of(placing.even_only(before, plan), line) == some(twin)
+  placing.twins_stay_level(text, twin, line, plan)
 }
 
 // A linter would flag such a line.

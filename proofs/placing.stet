@@ -25,7 +25,7 @@ pub proof fn bracket_moves(content: [u8], start: Int, column: Int, base: Int, ta
   }
 }
 
-// If a line's parent stays in its column and the unit stays the same, the line stays in its own.
+// If a line's base line stays in its column and the unit stays the same, it stays in its own.
 pub proof fn line_stays(text: Str, line: Int, plan: Plan) {
   spec starts = starts_of(text, plan.tab_width)
 
@@ -35,7 +35,7 @@ pub proof fn line_stays(text: Str, line: Int, plan: Plan) {
 
   claim wanted(text, plan)[line] == starts[line]
 
-  if parent_of(starts, line) is some(above) { line_stays(text, above, plan) }
+  if base_line(text, line, plan) is some(above) { line_stays(text, above, plan) }
 }
 
 // Where a line goes from its parent, if its step is one old unit or it's lined up.
@@ -70,4 +70,46 @@ pub proof fn margin_goes_to_target(text: Str, line: Int, plan: Plan) {
   claim wanted(text, plan)[line] == some(plan.target)
 
   prove parent_of(starts, line) is none
+}
+
+// A line whose step is made of levels doesn't follow its twin. But then its parent is even, so the
+// twin has the same parent, and goes to the same column.
+pub proof fn twins_stay_level(text: Str, twin: Int, line: Int, plan: Plan) {
+  spec starts = starts_of(text, plan.tab_width)
+
+  require 0 <= line < starts.size and twin_of(even_only(starts, plan), line) == some(twin)
+  require if parent_of(starts, line) is some(above) {
+    content = rows_of(text)[above].content
+    start = old_column(text, above, plan)
+    not opens_comment(content)
+      and not follows_anchor(old_column(text, line, plan), start, content, plan.tab_width)
+  }
+
+  claim wanted(text, plan)[line] == wanted(text, plan)[twin]
+
+  prove starts[twin] == starts[line]
+  prove old_column(text, twin, plan) == old_column(text, line, plan)
+  if followed_twin(text, line, plan) is none {
+    if parent_of(starts, line) is some(above) and plan.old_unit is some(unit) {
+      multiples_subtract(
+        old_column(text, line, plan) - margin_of(starts),
+        old_column(text, line, plan) - old_column(text, above, plan),
+        width_of(unit, plan.tab_width),
+      )
+      prove even_only(starts, plan)[above] == starts[above]
+      prove above < twin
+    }
+
+    prove parent_of(starts, twin) == parent_of(starts, line)
+    prove followed_twin(text, twin, plan) is none
+  }
+
+  prove new_column(text, line, plan) == new_column(text, twin, plan)
+}
+
+proof fn multiples_subtract(one: Int, other: Int, width: Int) {
+  require width > 0 and one % width == 0 and other % width == 0
+  claim (one - other) % width == 0
+
+  prove one - other == (one / width - other / width) * width
 }

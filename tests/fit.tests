@@ -149,6 +149,13 @@ test "a line has no twin beyond a less indented even line" {
     == "a:\n  b\nif c and\n   d:\n    e\n    f\n"
 }
 
+test "twins have their limits, after a multi-line string and at the start of a block" {
+  expect fit("f:\n    s = '''\na\n  b'''\n    t\n", :spaces(8), 0, 4, :spaces(4))
+    == "f:\n        s = '''\na\n  b'''\n    t\n"
+  expect fit("a:\n    b:\n  # x\n        c\n", :spaces(8), 0, 4, :spaces(4))
+    == "a:\n        b:\n  # x\n        c\n"
+}
+
 test "a line that's lined up, or under the start of a comment, doesn't follow its twin" {
   expect fit("a\n    b\n  f(x,\n    y)\n", :spaces(8), 0, 4, :spaces(4))
     == "a\n        b\n  f(x,\n    y)\n"
@@ -187,6 +194,22 @@ test "a fit counts a very long line's columns once, however far along it its chi
     16_384,
     :spaces(1),
   ) fails :changes_parent(20_001)
+}
+
+// This would run out of time if each search for a twin went back over the blank lines.
+test "the lines before a twin are read once" {
+  // The refusal comes once all the lines are placed, and saves writing them.
+  var text = "a\n   b\n  c" + "\n".repeat(500_000)
+  for tabs in reverse 1..200 {
+    for spaces in reverse 0..200 { text += "\t".repeat(tabs) + " ".repeat(spaces) + "a\n" }
+  }
+
+  expect fit(text, :spaces(4), 0, 16_384, :spaces(2)) fails :changes_parent(2)
+}
+
+test "a long run of twins stays level" {
+  expect fit("a" + "\n  b\n # c".repeat(100_000), :spaces(4), 0, 4, :spaces(2))
+    == "a" + "\n    b\n # c".repeat(100_000)
 }
 
 test "deep nesting is fitted a line at a time" {

@@ -62,6 +62,18 @@ fn parent_of(rows: [Row], line: Int, tab_width: Int) -> Int? {
   rows[..line].find_last_where(row => row.content != "" and end_of(row.indent, tab_width) < column)
 }
 
+fn twin_of(rows: [Row], line: Int, margin: Int, old_width: Int?, tab_width: Int) -> Int? {
+  width = try old_width
+  column = end_of(rows[line].indent, tab_width)
+  if (column - margin) % width != 0 { return none }
+  nearest = try rows[..line].find_last_where(row => {
+    start = end_of(row.indent, tab_width)
+    row.content != "" and (start - margin) % width == 0 and start <= column
+  })
+
+  if end_of(rows[nearest].indent, tab_width) == column { nearest } else { none }
+}
+
 fn opens_comment(head: Row) -> Bool {
   head.content.starts_with("/*") and not head.content.contains("*/")
 }
@@ -108,18 +120,19 @@ fn fitted(rows: [Row], request: Request) -> Text {
       " ".repeat(width_of(new_unit, tab_width))
     }
 
-    after[line].indent = base
-      + if is_in_comment {
-        " ".repeat(step)
-      } else if old_width == step {
-        level
-      } else if bracket is some(part) {
-        " ".repeat(end_of(base + part, tab_width) - end_of(base, tab_width))
-      } else if old_width is some(width) and step % width == 0 {
-        level.repeat(step / width)
-      } else {
-        " ".repeat(step)
-      }
+    after[line].indent = if is_in_comment {
+      base + " ".repeat(step)
+    } else if old_width == step {
+      base + level
+    } else if bracket is some(part) {
+      base + " ".repeat(end_of(base + part, tab_width) - end_of(base, tab_width))
+    } else if old_width is some(width) and step % width == 0 {
+      base + level.repeat(step / width)
+    } else if twin_of(rows, line, margin else 0, old_width, tab_width) is some(twin) {
+      after[twin].indent
+    } else {
+      base + " ".repeat(step)
+    }
   }
 
   for line in 0..rows.size {
@@ -174,6 +187,16 @@ test "every fit of three lines in six columns agrees with the model" {
       expect_same_fit(rows, Request { old_unit: none, new_unit, target, tab_width: 3 })
       expect_same_fit(rows, Request { old_unit: :spaces(2), new_unit, target, tab_width: 3 })
     }
+  }
+}
+
+// A line's twin only makes a difference in a text of four lines or more.
+test "every fit of five lines in five columns agrees with the model" {
+  content = each("a", "(a")
+  new_unit: Level = each(:tab, :spaces(1), :spaces(3))
+  for shape in 0..5.pow(5) {
+    rows = List.filled_by(5, line => Row { indent: " ".repeat(shape / 5.pow(line) % 5), content })
+    expect_same_fit(rows, Request { old_unit: :spaces(2), new_unit, target: 0, tab_width: 3 })
   }
 }
 
