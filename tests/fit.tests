@@ -43,6 +43,26 @@ test "a step that isn't made of levels is spaces, even if it's as wide as a tab"
   expect fit("a\n\tb", :tab, 0, 4, :spaces(3)) == "a\n    b"
 }
 
+test "a line of tabs keeps them, if its new column is a tab stop" {
+  text = "if (a &&\n\tb) \{\n\tc;\n}\n"
+  expect fit(text, :tab, 0, 4) == text
+  expect fit(text, :tab, 4, 4) == "\tif (a &&\n\t\tb) \{\n\t\tc;\n\t}\n"
+  expect fit(text, :tab, 2, 4) == "  if (a &&\n      b) \{\n      c;\n  }\n"
+}
+
+test "a build file's commands keep their tabs after a continued line" {
+  text = "all: a \\\n     b\n\ttrue\n\t\tmore\n"
+  expect fit(text, :tab, 0, 8, :tab) == text
+}
+
+test "the children of a line that keeps its tabs are written from those tabs" {
+  expect fit("a\n b\n\tc\n        d\n          e", :tab, 0, 4, :tab) == "a\n b\n\tc\n\t\td\n\t\t  e"
+}
+
+test "spaces that line up an argument stay spaces, even if they reach a tab stop" {
+  expect fit("foo(a,\n    b)\n", :tab, 4, 4) == "\tfoo(a,\n\t    b)\n"
+}
+
 test "a mixed guess is refused with its unit, and a unit that's given is used" {
   text = "def f(\n        a):\n    return a +\n           b\n"
   expect fit(text, :spaces(2), 0, 4) fails :mixed_guess(:spaces(8))
