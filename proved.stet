@@ -191,6 +191,23 @@ pub proof fn a_text_fits_its_own_margin_and_unit(
   prove placing.wanted(text, plan) == before
 }
 
+// Fitting a text of tabs to a tab changes none of its non-blank lines, whatever they hold.
+pub proof fn a_text_of_tabs_keeps_them(
+  text: Str,
+  given: FitUnit?,
+  target: Column,
+  tab_width: TabWidth,
+) {
+  require every row in rows_of(text) { row.content.size == 0 or not row.indent.has(' ') }
+  require target == nesting.margin_of(starts_of(text, tab_width))
+  require given is none or given == some(:tab)
+
+  claim not (fit(text, :tab, target, tab_width, given) fails _)
+  claim if fit(text, :tab, target, tab_width, given) returns fitted {
+    every at, row in rows_of(text) { row.content.size == 0 or rows_of(fitted)[at] == row }
+  }
+}
+
 // A paste lands where it was asked to.
 pub proof fn the_least_indented_lines_start_at_the_target(
   text: Str,
