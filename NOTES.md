@@ -27,6 +27,8 @@
     every non-blank line in its column.
 12. After a fit, a line starts in the same column as its twin, unless it was lined up or its parent
     opens a comment.
+13. A text that's indented only with tabs, fitted to a tab at its own margin, keeps every non-blank
+    line as it was, whether the old unit is guessed or given as a tab.
 
 ## Other rules
 - A strip or a fit empties a blank line whatever the margin or the target is, and even if no other

@@ -117,10 +117,13 @@ A line with no parent has its step counted from the text's margin, and is placed
 column by rules 2, 4 and 6. If any line's parent would change, the fit is refused for the first such
 line.
 
-For a new unit of spaces, all indentation is spaces. For a tab, the target column is written in tabs
-padded with spaces. A line that's placed by rule 5 is written as its twin is. Any other line gets
-its parent's new indentation, or the target column's, and then its own step. That's a tab for each
-level if it's made of levels and no space comes before it, and otherwise it's spaces.
+For a new unit of spaces, all indentation is spaces. For a tab, a line is written by the first of
+these that applies, and none of them moves it:
+- If it was indented with tabs alone and its new column is a tab stop, it's written with tabs alone.
+- If it was placed by rule 5, it's written as its twin is.
+- Otherwise it gets its parent's new indentation, or the target column in tabs padded with spaces,
+  and then its own step. That's a tab for each level if it's made of levels and no space comes
+  before it, and otherwise it's spaces.
 
 ## Limits
 - A wide or combining character is one column, whatever an editor shows. So under `名前(x,` a line is
@@ -188,6 +191,8 @@ ways in which a call can break working code.
   opens a comment.
 - Fitting a text at its own margin, with the same old and new unit, is never refused and leaves
   every non-blank line in its column.
+- A text that's indented only with tabs, fitted to a tab at its own margin, is never refused and
+  keeps every non-blank line as it was. That holds whether the old unit is guessed or given as a tab.
 
 ### Guessing
 A *body* here is a line whose parent closes all its brackets or ends with an opening one, and

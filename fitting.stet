@@ -6,9 +6,9 @@ import ./alignment { Shape, is_alignment, shape_of }
 import ./columns { TabWidth, max_column, next_stop }
 import ./evidence
 import ./guessing { Unit }
-import ./layout { Layout }
+import ./layout { Layout, Line }
 import ./nesting { nest_alike, parent_of }
-import ./placing { levels_of, wanted }
+import ./placing { keeps_tabs, levels_of, wanted }
 import ./rows { rows_of, starts_of }
 
 // A level of spaces can be as wide as a tab can.
@@ -107,7 +107,7 @@ pub fn indents(layout: Layout, plan: Plan) -> List<Text> fails Refusal {
     if after[line] != parent { fail :changes_parent(line) }
   }
 
-  written(bases, steps, moved, plan)
+  written(layout.lines, bases, steps, moved, plan)
 }
 
 // Returns each line's step, or none for a blank line.
@@ -267,9 +267,10 @@ fn new_base(base_line: Int?, moved: [Int?], plan: Plan) -> Int {
 }
 
 // Each line gets its base line's indentation and then its own step. So spaces that line it up stay
-// spaces, and it stays lined up at any tab width.
-fn written(bases: [Int?], steps: [Step?], moved: [Int?], plan: Plan) -> List<Text> {
-  proved require can_be_placed(bases, steps)
+// spaces, and it stays lined up at any tab width. But a line of tabs keeps them if it can, since a
+// build file's command needs its tab.
+fn written(lines: [Line], bases: [Int?], steps: [Step?], moved: [Int?], plan: Plan) -> List<Text> {
+  proved require lines.size == steps.size and can_be_placed(bases, steps)
   proved require moved.size == steps.size and are_placed(moved, bases, steps, plan)
   claim result.size == moved.size
   claim every indent in result { columns.is_indent(indent) }
@@ -277,7 +278,11 @@ fn written(bases: [Int?], steps: [Step?], moved: [Int?], plan: Plan) -> List<Tex
     if start is some(column) { columns.column_after(result[at], plan.tab_width) == column }
   }
 
-  claim every at, start in moved { start is none or is_written(result, bases, steps, at, plan) }
+  claim every at, start in moved {
+    if start is some(column) {
+      is_written(result, bases, steps, at, keeps_tabs(lines[at].indent, column, plan), plan)
+    }
+  }
 
   var done = List<Text>()
   for at, start in moved {
@@ -288,11 +293,18 @@ fn written(bases: [Int?], steps: [Step?], moved: [Int?], plan: Plan) -> List<Tex
     }
 
     invariant every line in 0..at {
-      moved[line] is none or is_written(done, bases, steps, line, plan)
+      if moved[line] is some(column) {
+        is_written(done, bases, steps, line, keeps_tabs(lines[line].indent, column, plan), plan)
+      }
     }
 
     column = start else {
       done.push("")
+      continue
+    }
+
+    if plan.new_unit is :tab and not lines[at].indent.has(' ') and column % plan.tab_width == 0 {
+      done.push(columns.spelled(column, :tabs, plan.tab_width))
       continue
     }
 

@@ -167,10 +167,20 @@ pub spec fn extends(indent: [u8], base: [u8], can_be_tabs: Bool) -> Bool {
   base.size <= indent.size and indent == base + repeated_byte(byte, indent.size - base.size)
 }
 
-// Holds if a non-blank line has its base line's indentation, or the target's, and then its own
-// step. Where it goes decides how long that is.
+// Holds if a line that was indented with `old_indent`, and goes to `column`, is written with tabs
+// alone whatever its step is.
+pub spec fn keeps_tabs(old_indent: [u8], column: Int, plan: Plan) -> Bool {
+  plan.new_unit is :tab and not old_indent.has(' ') and column % plan.tab_width == 0
+}
+
+// Holds if a non-blank line keeps its tabs, or else has its base line's indentation, or the
+// target's, and then its own step. Where it goes decides how long that is.
 pub spec fn is_written(indents: [[u8]], text: Str, line: Int, plan: Plan) -> Bool {
   require 0 <= line < rows_of(text).size and indents.size == rows_of(text).size
+
+  if keeps_tabs(rows_of(text)[line].indent, new_column(text, line, plan), plan) {
+    return not indents[line].has(' ')
+  }
 
   base = if base_line(text, line, plan) is some(at) { indents[at] } else { target_indent(plan) }
   extends(indents[line], base, plan.new_unit is :tab and levels_of(text, line, plan) is not none)

@@ -84,6 +84,12 @@ pub proof fn only_tabs_are_clear(text: Str, body: Int, tab_width: TabWidth) {
   claim detect(text, tab_width) == :clear(:tab)
 
   a_body_is_never_ignored(text, body, tab_width)
+  only_tabs_vote_for_a_tab(text, tab_width)
+}
+
+proof fn only_tabs_vote_for_a_tab(text: Str, tab_width: TabWidth) {
+  require every row in rows_of(text) { row.content.size == 0 or not row.indent.has(' ') }
+  claim detect(text, tab_width) is :clear(:tab) | :missing
 
   // With only tabs, a line that's indented beyond its parent has more of them.
   rows.split_is_well_formed(text.bytes[rows.preamble_size(text)..])
@@ -205,6 +211,37 @@ pub proof fn a_text_of_tabs_keeps_them(
   claim not (fit(text, :tab, target, tab_width, given) fails _)
   claim if fit(text, :tab, target, tab_width, given) returns fitted {
     every at, row in rows_of(text) { row.content.size == 0 or rows_of(fitted)[at] == row }
+  }
+
+  before = starts_of(text, tab_width)
+  only_tabs_vote_for_a_tab(text, tab_width)
+  plan = Plan {
+    old_unit: placing.old_unit_of(given, detect(text, tab_width)),
+    new_unit: :tab,
+    target,
+    tab_width,
+  }
+
+  prove every line in 0..before.size { placing.wanted(text, plan)[line] == before[line] } by {
+    placing.line_stays(text, line, plan)
+  }
+
+  prove placing.wanted(text, plan) == before
+  if fit(text, :tab, target, tab_width, given) returns fitted {
+    prove every at, row in rows_of(text) {
+      row.content.size == 0 or rows_of(fitted)[at].indent == row.indent
+    } by {
+      if row.content.size > 0 {
+        rows.split_is_well_formed(text.bytes[rows.preamble_size(text)..])
+        rows.split_is_well_formed(fitted.bytes[rows.preamble_size(fitted)..])
+        prove rows.is_row(row) and rows.is_row(rows_of(fitted)[at])
+        columns.step_adds_up(row.indent, 0, tab_width)
+        prove placing.keeps_tabs(row.indent, placing.new_column(text, at, plan), plan)
+        prove not rows_of(fitted)[at].indent.has(' ')
+        columns.step_adds_up(rows_of(fitted)[at].indent, 0, tab_width)
+        prove rows_of(fitted)[at].indent.size == row.indent.size
+      }
+    }
   }
 }
 

@@ -70,9 +70,17 @@ spec fn are_placed(moved: [Int?], bases: [Int?], steps: [Step?], plan: Plan) -> 
   }
 }
 
-spec fn is_written(done: [Text], bases: [Int?], steps: [Step?], line: Int, plan: Plan) -> Bool {
+spec fn is_written(
+  done: [Text],
+  bases: [Int?],
+  steps: [Step?],
+  line: Int,
+  keeps_tabs: Bool,
+  plan: Plan,
+) -> Bool {
   require 0 <= line < done.size <= steps.size and can_be_placed(bases, steps)
 
+  if keeps_tabs { return not done[line].bytes.has(' ') }
   base = if bases[line] is some(above) { done[above].bytes } else { placing.target_indent(plan) }
   placing.extends(done[line], base, plan.new_unit is :tab and steps[line] is some(:levels(_)))
 }

@@ -25,12 +25,13 @@ pub proof fn bracket_moves(content: [u8], start: Int, column: Int, base: Int, ta
   }
 }
 
-// If a line's base line stays in its column and the unit stays the same, it stays in its own.
+// If a line's base line stays in its column and no level changes its width, it stays in its own.
 pub proof fn line_stays(text: Str, line: Int, plan: Plan) {
   spec starts = starts_of(text, plan.tab_width)
 
   require 0 <= line < starts.size
-  require plan.old_unit == some(plan.new_unit) and plan.target == margin_of(starts)
+  require plan.old_unit is none or plan.old_unit == some(plan.new_unit)
+  require plan.target == margin_of(starts)
   decreases line
 
   claim wanted(text, plan)[line] == starts[line]

@@ -40,7 +40,7 @@ test "a level is written as a tab only if no space comes before it" {
 }
 
 test "a step that isn't made of levels is spaces, even if it's as wide as a tab" {
-  expect fit("a\n\tb", :tab, 0, 4, :spaces(3)) == "a\n    b"
+  expect fit("a\n" + each("    ", " \t") + "b", :tab, 0, 4, :spaces(3)) == "a\n    b"
 }
 
 test "a line of tabs keeps them, if its new column is a tab stop" {
@@ -48,6 +48,11 @@ test "a line of tabs keeps them, if its new column is a tab stop" {
   expect fit(text, :tab, 0, 4) == text
   expect fit(text, :tab, 4, 4) == "\tif (a &&\n\t\tb) \{\n\t\tc;\n\t}\n"
   expect fit(text, :tab, 2, 4) == "  if (a &&\n      b) \{\n      c;\n  }\n"
+}
+
+test "a line of tabs keeps them in a comment, and if its step isn't made of levels" {
+  expect fit("/* a\n\tb\n\t\tc */", :tab, 0, 4, :tab) == "/* a\n\tb\n\t\tc */"
+  expect fit("a\n\tb", :tab, 0, 4, :spaces(3)) == "a\n\tb"
 }
 
 test "a build file's commands keep their tabs after a continued line" {
@@ -112,7 +117,7 @@ test "spaces that line up a comment or an argument stay spaces" {
 
 test "a line under the start of a comment keeps its step, but its own children needn't" {
   expect fit("/* a\n  b */\n", :spaces(4), 0, 4, :spaces(2)) == "/* a\n  b */\n"
-  expect fit("/* a\n\tb\n\t\tc */", :tab, 0, 4, :tab) == "/* a\n    b\n        c */"
+  expect fit("/* a\n    b\n        c */", :tab, 0, 4, :tab) == "/* a\n    b\n        c */"
   expect fit("/* a\n  b\n    c */", :spaces(4), 0, 4, :spaces(2)) == "/* a\n  b\n      c */"
 
   // Not even a bracket moves it.

@@ -133,6 +133,11 @@ fn fitted(rows: [Row], request: Request) -> Text {
     } else {
       base + " ".repeat(step)
     }
+
+    new_column = end_of(after[line].indent, tab_width)
+    if new_unit is :tab and row.indent.replace("\t", "") == "" and new_column % tab_width == 0 {
+      after[line].indent = "\t".repeat(new_column / tab_width)
+    }
   }
 
   for line in 0..rows.size {
@@ -197,6 +202,18 @@ test "every fit of five lines in five columns agrees with the model" {
   for shape in 0..5.pow(5) {
     rows = List.filled_by(5, line => Row { indent: " ".repeat(shape / 5.pow(line) % 5), content })
     expect_same_fit(rows, Request { old_unit: :spaces(2), new_unit, target: 0, tab_width: 3 })
+  }
+}
+
+test "every fit to a tab of four lines in tabs and spaces agrees with the model" {
+  content = each("a", "/*", "((a")
+  old_unit: Level? = each(none, some(:tab), some(:spaces(3)))
+  indents = ["", " ", "  ", "\t", "\t ", "\t\t"]
+  for shape in 0..6.pow(4) {
+    rows = List.filled_by(4, line => Row { indent: indents[shape / 6.pow(line) % 6], content })
+    for target in 0..3 {
+      expect_same_fit(rows, Request { old_unit, new_unit: :tab, target, tab_width: 2 })
+    }
   }
 }
 

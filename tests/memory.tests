@@ -81,6 +81,12 @@ test "a fit writes nothing for blank lines, or before it's refused" {
   })
 }
 
+test "a line that keeps its tabs isn't first written in spaces" {
+  text = "/* a\n" + "\t".repeat(10_000) + "b\n"
+  limits = tasks.Limits { memory: 8 << 20 }
+  expect tasks.isolated(limits, () => indentation.fit(text, :tab, 0, 16_384)) == text
+}
+
 test "a fit to tabs doesn't write its columns out as spaces" {
   text = List.filled_by(200, depth => " ".repeat(depth) + "a").join("\n")
   limits = tasks.Limits { memory: 8 << 20 }
