@@ -86,6 +86,25 @@ test "a margin that ends between tab stops rewrites only the lines that need it"
   expect strip_margin("  a\n          b\n  \t      c", 4) == "a\n        b\n\t\tc"
 }
 
+test "an example that's lifted from a comment keeps its tabs" {
+  expect strip_margin(" if a \{\n \tif b \{\n \t\tc\n \t}\n }\n", 4)
+    == "if a \{\n\tif b \{\n\t\tc\n\t}\n}\n"
+  expect strip_margin(" if a \{\n \tif b \{\n \t\tc\n \n \t}\n }\n", 4)
+    == "if a \{\n\tif b \{\n\t\tc\n\n\t}\n}\n"
+}
+
+test "a line can move left by less than the margin that's reported" {
+  text = "  a:\r\n  \tb\r\n  \t  c"
+  expect strip_margin(text, 4) == "a:\r\n\tb\r\n\t  c"
+  expect margin(text, 4) == 2
+}
+
+test "a margin is stripped by columns if any line lacks its characters, or has a space after them" {
+  expect strip_margin("  a\n  \tb\n     c\n", 4) == "a\n  b\n   c\n"
+  expect strip_margin("  a\n\tb\n", 4) == "a\n  b\n"
+  expect strip_margin("\t a\n\t \tb\n     c\n", 4) == "a\n   b\nc\n"
+}
+
 test "stripping can't turn content into a byte order mark" {
   expect strip_margin("  \u{feff}  a\n  b", 4) == "  \u{feff}a\nb"
 }
