@@ -121,6 +121,28 @@ pub proof fn a_letter_never_changes_the_guess(
   letters.evidence_is_alike(swap, one, other, tab_width)
 }
 
+// Whatever whitespace was put before each line of an example in tabs, as in a comment, a strip
+// gives the example's own indentation back.
+pub proof fn a_lifted_example_keeps_its_tabs(
+  example: Str,
+  lifted: Str,
+  added: Str,
+  tab_width: TabWidth,
+) {
+  spec lines = rows_of(example)
+
+  require nesting.margin_of(starts_of(example, tab_width)) == 0
+  require every row in lines { row.content.size == 0 or not row.indent.starts_with(" ") }
+  require rows.rows_match(lines, rows_of(lifted))
+  require every at, row in lines {
+    row.content.size == 0 or rows_of(lifted)[at].indent == added.bytes + row.indent
+  }
+
+  claim if strip_margin(lifted, tab_width) returns stripped {
+    every at, row in lines { row.content.size == 0 or rows_of(stripped)[at] == row }
+  }
+}
+
 // An editor can always indent a whole text, or take off as much as its margin.
 pub proof fn a_whole_text_can_move(
   text: Str,
