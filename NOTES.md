@@ -34,8 +34,9 @@
 - A strip or a fit empties a blank line whatever the margin or the target is, and even if no other
   line moves. It does so in a comment, on the first or last line, and in a text that's all blank.
   The one exception is a blank line between a lone CR and an LF, which keeps all its whitespace.
-- Stripping a margin keeps the rest of a line's indentation as it was written, when that still has
-  the right width. Otherwise the line had a tab, and it's rewritten in tabs padded with spaces.
+- Stripping a text that has no prefix keeps the rest of a line's indentation as it was written, when
+  that still has the right width. Otherwise the line had a tab, and it's rewritten in tabs padded
+  with spaces.
 - A shift that would nest a line under its sibling is refused, though an editor's Tab key allows it.
 - A refusal names the first line at fault. If a shift would both pass the left edge and change a
   parent, it's refused for the edge.

@@ -34,8 +34,8 @@ expect indentation.fit(paste, :tab, 4, tab_width) == "\tif a:\n\t\tcall(x,\n\t\t
 |-|-|
 | `detect(text, tab_width)` | `:clear(unit)`, `:mixed(unit)` or `:missing`. A unit is `:tab` or `:spaces(count)`. |
 | `convert(text, style, tab_width)` | The text indented with `:spaces`, or with `:tabs` padded with spaces. |
-| `strip_margin(text, tab_width)` | The text without the columns that all its non-blank lines share. Blank lines are emptied. |
-| `margin(text, tab_width)` | How many columns that is. |
+| `strip_margin(text, tab_width)` | The text without its margin. Blank lines are emptied. |
+| `margin(text, tab_width)` | The column of the least indented non-blank line, or 0 if there's none. |
 | `shift(text, block, distance, style, tab_width)` | The text with a block moved `distance` columns right, or left if that's negative. Lines that move are written in `style`. |
 | `fit(text, new_unit, target, tab_width, old_unit)` | The text indented by `new_unit`, with its least indented lines in column `target`. Blank lines are emptied. Leave out `old_unit` to have it guessed. |
 | `parents(text, tab_width)` | Each line's parent, if it has one. |
@@ -91,6 +91,16 @@ votes.
 So `:clear` says that the votes agree, and one vote is enough. A wider step votes like any other,
 but is never clear. If a text's only indented line is a title that's centered in column 24, the
 guess is `:mixed(:spaces(24))`.
+
+## How a margin is stripped
+Take the indentation of a least indented non-blank line. If every non-blank line begins with just
+those characters, and none has a space straight after them, they're the text's *prefix*. A strip
+removes the prefix and keeps the rest as it was written, so an example that's lifted from a comment
+keeps its tabs. A line may then move left by less than the margin. At width 4, `" a\n \tb\n"` gives
+`"a\n\tb\n"`, where `b` is still in column 4.
+
+In a text with no prefix, every non-blank line moves left by the margin. So at width 4,
+`"  a\n  \tb\n     c\n"` gives `"a\n  b\n   c\n"`.
 
 ## How a text is fitted
 An old unit that's given is used, whatever the guess would be. Otherwise a clear guess is used, and
@@ -165,11 +175,15 @@ ways in which a call can break working code.
 
 ### Converting and stripping
 - Converting keeps each non-blank line's column, and writes it in the style that was asked for.
-- Stripping moves every non-blank line left by the margin and leaves no margin. Stripping twice is
-  the same as stripping once.
-- Stripping cuts the margin off the front of a line's indentation, and keeps the rest as it was
-  written. If no cut leaves the right width, the indentation is rewritten in tabs padded with
-  spaces. That only happens if it has a tab and the margin ends between tab stops.
+- Stripping leaves no margin. Stripping twice is the same as stripping once.
+- If a text has a prefix, stripping removes just that from each non-blank line.
+- Otherwise it moves every non-blank line left by the margin. It cuts the margin off the front of a
+  line's indentation, and keeps the rest as it was written. If no cut leaves the right width, the
+  indentation is rewritten in tabs padded with spaces. That only happens if it has a tab and the
+  margin ends between tab stops.
+- Take an example with no margin, in which no non-blank line begins with a space. If the same
+  whitespace is put before each line's indentation, stripping gives back every non-blank line as it
+  was.
 
 ### Shifting
 - A shift is refused exactly when its block isn't in the text, a line would pass the left edge or a
@@ -217,7 +231,8 @@ doesn't open a comment.
 
 The claims are on the calls themselves, in [indentation.stet](indentation.stet) and
 [proved.stet](proved.stet). They take two things as given: Stet's standard library, and the
-definitions (`spec fn`s) of a line, a column, a parent, a block, a vote, a level and a twin.
+definitions (`spec fn`s) of a line, a column, a parent, a prefix, a block, a vote, a level and a
+twin.
 
 ## What's only tested
 - That those definitions mean what this page says. Every call is compared with examples, and with a

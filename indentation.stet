@@ -18,6 +18,7 @@ import ./nesting { nest_alike }
 import ./placing
 import ./rows { differ_only_in_indents, empties_blanks, keeps_blanks, rows_of, starts_of }
 import ./shifting
+import ./stripping
 
 // The distance between tab stops, from 1 to 16,384 columns.
 pub type TabWidth = columns.TabWidth
@@ -109,18 +110,26 @@ pub fn margin(text: Str, tab_width: TabWidth) -> Int {
   nesting.margin(Layout.of(text).columns(tab_width))
 }
 
-// Moves every non-blank line left by the margin, so that the least indented ones start in column 0.
-// Blank lines are emptied, except where that would join a CR and an LF into one line ending.
+// Removes the margin, so that the least indented lines start in column 0. If every non-blank line
+// begins with the same characters as those do, and none has a space next, it removes just those
+// characters. Otherwise it moves every non-blank line left by the margin. Blank lines are emptied,
+// except where that would join a CR and an LF into one line ending.
 pub fn strip_margin(text: Str, tab_width: TabWidth) -> Text {
   spec before = starts_of(text, tab_width)
   spec after = starts_of(result, tab_width)
+  spec prefix = stripping.prefix_of(text, tab_width)
   claim terminates
   claim differ_only_in_indents(text, result)
   claim empties_blanks(rows_of(text), rows_of(result))
-  claim after == shifting.moved_by(before, :all, -nesting.margin_of(before))
-  claim nest_alike(before, after) by {
-    nesting.moving_all_keeps_parents(before, after, -nesting.margin_of(before))
+  claim every at, start in before {
+    if start is some(column) {
+      after[at] == some(
+        stripping.new_column(column, nesting.margin_of(before), prefix is not none, tab_width)
+      )
+    }
   }
+
+  claim nest_alike(before, after) by { nesting.keeping_order_keeps_parents(before, after) }
 
   claim nesting.margin_of(after) == 0
 
@@ -138,10 +147,11 @@ pub fn strip_margin(text: Str, tab_width: TabWidth) -> Text {
 
   claim every at, row in rows_of(text) {
     row.content.size == 0
-      or columns.is_left_from(
+      or stripping.is_left_from(
         rows_of(result)[at].indent,
         row.indent,
         nesting.margin_of(before),
+        prefix,
         tab_width,
       )
   }
@@ -154,13 +164,7 @@ pub fn strip_margin(text: Str, tab_width: TabWidth) -> Text {
   }
 
   layout = Layout.of(text)
-  shared_columns = nesting.margin(layout.columns(tab_width))
-  indents: List<Text> = layout.lines.map(line => {
-    if line.is_blank() { return "" }
-    columns.without_margin(line.indent, shared_columns, tab_width)
-  })
-
-  layout.with_indents(indents, :empty)
+  layout.with_indents(stripping.indents(layout, tab_width), :empty)
 }
 
 pub proof fn stripping_twice_is_stripping_once(text: Str, tab_width: TabWidth) {

@@ -46,6 +46,18 @@ pub proof fn moving_all_keeps_parents(before: [Int?], after: [Int?], distance: I
   claim nest_alike(before, after)
 }
 
+// Nor does any move that leaves each line left of the same lines as before.
+pub proof fn keeping_order_keeps_parents(before: [Int?], after: [Int?]) {
+  require before.size == after.size
+  require every line in 0..before.size {
+    every other in 0..line {
+      is_left_of(before[other], before[line]) == is_left_of(after[other], after[line])
+    }
+  }
+
+  claim nest_alike(before, after)
+}
+
 pub fn parents(starts: [Int?]) -> List<Int?> {
   claim result.size == starts.size
   claim every line in 0..starts.size { is_parent(starts, line, result[line]) }

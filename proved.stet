@@ -13,6 +13,7 @@ import ./nesting { is_left_of, is_under, parent_of }
 import ./placing { width_of }
 import ./rows { rows_of, starts_of }
 import ./shifting
+import ./stripping
 
 // A line in the body of a block, by rule 7 in NOTES.md.
 spec fn is_body(text: Str, line: Int, tab_width: TabWidth) -> Bool {
@@ -140,6 +141,28 @@ pub proof fn a_lifted_example_keeps_its_tabs(
 
   claim if strip_margin(lifted, tab_width) returns stripped {
     every at, row in lines { row.content.size == 0 or rows_of(stripped)[at] == row }
+  }
+
+  // Unless the example is all blank, it has a line in column 0, which now has just what was added.
+  if starts_of(example, tab_width).find(some(0)) is some(top) {
+    starts = starts_of(lifted, tab_width)
+    prove rows_of(lifted)[top].indent == added.bytes
+    prove nesting.margin_of(starts) <= columns.column_after(added, tab_width)
+
+    // A line that has more than that starts further right, so it isn't a least indented one.
+    if starts.find(some(nesting.margin_of(starts))) is some(least) {
+      rows.split_is_well_formed(example.bytes[rows.preamble_size(example)..])
+      prove rows.is_row(lines[least])
+      prove rows_of(lifted)[least].indent[..added.size] == added.bytes
+      columns.tab_after_cut(rows_of(lifted)[least].indent, added.size, tab_width)
+      prove rows_of(lifted)[least].indent == added.bytes
+    }
+
+    prove every row in rows_of(lifted) {
+      row.content.size == 0 or stripping.can_lose(row.indent, added)
+    }
+
+    prove stripping.prefix_of(lifted, tab_width) == some(added.bytes)
   }
 }
 

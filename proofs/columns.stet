@@ -28,6 +28,26 @@ proof fn widths_add_up(indent: [u8], cut: Int, tab_width: TabWidth) {
   if cut < indent.size { widths_add_up(indent[..indent.size - 1], cut, tab_width) }
 }
 
+// What follows a cut starts from the tab stop before it, if it begins with a tab.
+pub proof fn tab_after_cut(indent: [u8], cut: Int, tab_width: TabWidth) {
+  require 0 <= cut <= indent.size
+
+  spec taken = column_after(indent[..cut], tab_width)
+  claim if cut < indent.size and indent[cut] == '\t' {
+    column_after(indent, tab_width) > taken
+      and column_after(indent, tab_width)
+        == taken / tab_width * tab_width + column_after(indent[cut..], tab_width)
+  }
+
+  // That tab ends at a stop with or without what's before it, so the rest is as wide either way.
+  if cut < indent.size and indent[cut] == '\t' {
+    prove column_after(indent[..cut + 1], tab_width) == (taken / tab_width + 1) * tab_width
+    prove column_after(indent[cut..][..1], tab_width) == tab_width
+    widths_add_up(indent, cut + 1, tab_width)
+    widths_add_up(indent[cut..], 1, tab_width)
+  }
+}
+
 // More of a line reaches at least as far.
 pub proof fn reach_only_grows(start: Int, content: [u8], tab_width: TabWidth) {
   decreases content.size
