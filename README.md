@@ -144,6 +144,13 @@ these that applies, and none of them moves it:
   the styles. So at width 8, a tab under `if (a) { // x` leaves a text of spaces clear.
 - Whitespace before a byte order mark isn't indentation. It never changes and takes up no columns,
   so the first line counts as less indented than it looks.
+- Any non-blank line that's indented no more than a block's heading ends that block. So a comment in
+  column 0 can make a shift move only part of a function.
+- A line with only a form feed or a no-break space isn't blank, so it can end a block or hide a
+  margin.
+- A line under a list item's `- ` isn't lined up, so a fit to another unit can break data that's
+  written in such lists. To 4 spaces, `"a:\n  - b: 1\n    c: 2\n"` gets `b` in column 6 and `c` in
+  column 8.
 - A fit takes a lined-up line for a level if its step is exactly one old unit. So from 4 spaces to
   2, `b):` under `if (a and` moves from column 4 to column 2, and is no longer lined up.
 - A fit can still separate level lines if a less indented even line comes between them, as in a

@@ -115,6 +115,22 @@ test "a shift moves the block's non-blank lines, and no others" {
   expect shift("\u{feff}a", :all, 1, :spaces, 4) == "\u{feff} a"
 }
 
+test "a comment in column 0 ends a block, so a shift moves only the lines before it" {
+  expect shift(
+    "def f(a):\n    if a:\n        g()\n# note\n        return 1\n",
+    :body_of(0),
+    4,
+    :spaces,
+    4,
+  ) == "def f(a):\n        if a:\n            g()\n# note\n        return 1\n"
+}
+
+test "a line with only a form feed or a no-break space ends a block, and hides a margin" {
+  unseen = each("\u{c}", "\u{a0}")
+  expect shift("a\n  b\n{unseen}\n  c", :body_of(0), 2, :spaces, 4) == "a\n    b\n{unseen}\n  c"
+  expect strip_margin("  a\n{unseen}\n  b", 4) == "  a\n{unseen}\n  b"
+}
+
 test "lines that move are written in the style that's asked for" {
   expect shift("a\n  b", :all, 6, :tabs, 4) == "\t  a\n\t\tb"
   expect shift("a\n  b", :all, 0, :tabs, 2) == "a\n  b"

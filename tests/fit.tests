@@ -188,6 +188,10 @@ test "a line that's lined up, or under the start of a comment, doesn't follow it
     == "a\n        b\n  /* x\n    y */\n"
 }
 
+test "a line under a list item's dash isn't lined up" {
+  expect fit("a:\n  - b: 1\n    c: 2\n", :spaces(4), 0, 4) == "a:\n    - b: 1\n        c: 2\n"
+}
+
 test "lines inside a multi-line string move like any others" {
   expect fit("s = '''\n  a\n'''", :spaces(4), 2, 4) == "  s = '''\n      a\n  '''"
 }
