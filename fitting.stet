@@ -124,9 +124,6 @@ fn steps_of(layout: Layout, starts: [Int?], parents: [Int?], plan: Plan) -> List
 
   margin = nesting.margin(starts)
   twins = nesting.twins(even_only(starts, margin, plan))
-  prove every line, twin in twins {
-    twin == nesting.twin_of(placing.even_only(starts, plan), line)
-  }
 
   leads = layout.lines.map(line => columns.width_before_tab(line.content))
   var shapes = layout.lines.map(line => shape_of(line, plan.tab_width))
@@ -153,8 +150,6 @@ fn steps_of(layout: Layout, starts: [Int?], parents: [Int?], plan: Plan) -> List
     }
 
     prove steps[at] is some(step) and step.twin() == placing.followed_twin(text, at, plan)
-    prove steps[at] is some(step) and step.level_count() == levels_of(text, at, plan)
-    prove is_step_of(steps[at], text, at, plan)
   }
 
   steps

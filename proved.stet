@@ -98,16 +98,10 @@ proof fn only_tabs_vote_for_a_tab(text: Str, tab_width: TabWidth) {
     row.content.size == 0
       or columns.column_after(row.indent, tab_width) == evidence.tabs_in(row) * tab_width
   } by {
-    if row.content.size > 0 {
-      prove rows.is_row(row)
-      evidence.only_tabs(row.indent, tab_width)
-    }
+    if row.content.size > 0 { evidence.only_tabs(row.indent, tab_width) }
   }
 
-  prove every vote in votes_of(text, tab_width) { vote == :tab } by {
-    voter = evidence.voter_for(text, vote, tab_width)
-    prove vote_of(text, voter, tab_width) == some(vote)
-  }
+  prove every vote in votes_of(text, tab_width) { vote == :tab }
 }
 
 pub proof fn a_letter_never_changes_the_guess(

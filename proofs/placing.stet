@@ -97,12 +97,8 @@ pub proof fn twins_stay_level(text: Str, twin: Int, line: Int, plan: Plan) {
         old_column(text, line, plan) - old_column(text, above, plan),
         width_of(unit, plan.tab_width),
       )
-      prove even_only(starts, plan)[above] == starts[above]
       prove above < twin
     }
-
-    prove parent_of(starts, twin) == parent_of(starts, line)
-    prove followed_twin(text, twin, plan) is none
   }
 
   prove new_column(text, line, plan) == new_column(text, twin, plan)
@@ -111,6 +107,4 @@ pub proof fn twins_stay_level(text: Str, twin: Int, line: Int, plan: Plan) {
 proof fn multiples_subtract(one: Int, other: Int, width: Int) {
   require width > 0 and one % width == 0 and other % width == 0
   claim (one - other) % width == 0
-
-  prove one - other == (one / width - other / width) * width
 }
