@@ -15,7 +15,8 @@ import ./rows { rows_of, starts_of }
 import ./shifting
 import ./stripping
 
-// A line in the body of a block, by rule 7 in NOTES.md.
+// A line is in the body of a block if its parent closes all its brackets or ends with an opening
+// one, and doesn't open a comment.
 spec fn is_body(text: Str, line: Int, tab_width: TabWidth) -> Bool {
   0 <= line < rows_of(text).size
     and head_of(text, line, tab_width) is some(head)
