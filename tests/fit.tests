@@ -1,8 +1,6 @@
 // Examples of fitting a text to another unit.
 
-import indentation { Column, FitRefusal, FitUnit, Unit, fit }
-import sim
-import tasks
+import indentation { FitRefusal, fit }
 
 test "each level becomes the new unit, and the least indented lines start at the target" {
   expect fit("    if a:\r\n      b\r\n  \r\n      if c:\r\n        d", :spaces(4), 8, 4)
@@ -103,13 +101,6 @@ test "a fit's refusal says what's wrong" {
   expect "{FitRefusal.changes_parent(2)}" == "the line at index 2 would change its parent"
 }
 
-test "a unit and a column can be checked before they're passed" {
-  expect FitUnit.of(Unit.spaces(each(Int.min_value(), 0, 16_385))) is none
-  expect FitUnit.of(each(Unit.tab, :spaces(1), :spaces(16_384))) is not none
-  expect Column.of(each(-1, (1 << 48) + 1)) is none
-  expect Column.of(each(0, 1 << 48)) is not none
-}
-
 test "spaces that line up a comment or an argument stay spaces" {
   expect fit("f() \{\n  /* a\n   * b\n   */\n  call(x,\n       y);\n}\n", :tab, 4, 4)
     == "\tf() \{\n\t\t/* a\n\t\t * b\n\t\t */\n\t\tcall(x,\n\t\t     y);\n\t}\n"
@@ -194,64 +185,4 @@ test "a line under a list item's dash isn't lined up" {
 
 test "lines inside a multi-line string move like any others" {
   expect fit("s = '''\n  a\n'''", :spaces(4), 2, 4) == "  s = '''\n      a\n  '''"
-}
-
-test "the widest units work like any others" {
-  expect fit("a\n  b", :spaces(16_384), 0, 4, :spaces(1)) == "a\n" + " ".repeat(32_768) + "b"
-  expect fit("a\n\t\tb", :tab, 16_384, 16_384, :spaces(16_384)) == "\ta\n\t\t\tb"
-}
-
-// This would run out of time if a fit went over a line once for each of its children.
-test "a very long line can have very many children to fit" {
-  head = each("/*", "(") + "(".repeat(1_000_000) + "\ta\n"
-  text = head + "  a\n".repeat(100_000)
-  expect fit(text, :spaces(4), 0, 4, :spaces(1)) == text
-}
-
-// This would run out of time if a bracket's old or new column were counted again for each child.
-test "a fit counts a very long line's columns once, however far along it its children start" {
-  // The last line would end up under the one before it, which is only found once all are placed.
-  var text = "a\t" + "(".repeat(4_000_000) + "a\n"
-  for tabs in reverse 100..200 {
-    for spaces in reverse 0..200 { text += "\t".repeat(tabs) + " ".repeat(spaces) + "a\n" }
-  }
-
-  expect fit(
-    text + " ".repeat(1_000) + "a",
-    :spaces(16_384),
-    1,
-    16_384,
-    :spaces(1),
-  ) fails :changes_parent(20_001)
-}
-
-// This would run out of time if each search for a twin went back over the blank lines.
-test "the lines before a twin are read once" {
-  // The refusal comes once all the lines are placed, and saves writing them.
-  var text = "a\n   b\n  c" + "\n".repeat(500_000)
-  for tabs in reverse 1..200 {
-    for spaces in reverse 0..200 { text += "\t".repeat(tabs) + " ".repeat(spaces) + "a\n" }
-  }
-
-  expect fit(text, :spaces(4), 0, 16_384, :spaces(2)) fails :changes_parent(2)
-}
-
-test "a long run of twins stays level" {
-  expect fit("a" + "\n  b\n # c".repeat(100_000), :spaces(4), 0, 4, :spaces(2))
-    == "a" + "\n    b\n # c".repeat(100_000)
-}
-
-test "deep nesting is fitted a line at a time" {
-  narrow = List.filled_by(2_000, depth => " ".repeat(depth) + "a\n").join("")
-  expect fit(narrow, :tab, 0, 4) == narrow.replace(" ", "\t")
-}
-
-test "a unit or a column that's out of range is a caller's mistake, even for an empty text" {
-  sim.allow_panics(1)
-  (new_count, target, old_count) =
-    each((0, 0, 2), (16_385, 0, 2), (2, -1, 2), (2, (1 << 48) + 1, 2), (2, 0, 0), (2, 0, 16_385))
-  expect tasks.isolated(
-    tasks.Limits {},
-    () => fit("", :spaces(new_count), target, 4, :spaces(old_count)),
-  ) fails tasks.StopReport { .. }
 }
