@@ -1,5 +1,5 @@
-// Checks which lines the guess takes as evidence, on texts that are full of brackets. The model is
-// written from the rule in README.md, and shares no code with the package.
+// Compares `detect` with a plain model of "How the unit is guessed" in README.md, and checks which
+// lines it takes as evidence, on texts that are full of brackets.
 
 import indentation { Guess, Unit }
 

@@ -1,6 +1,5 @@
-// Compares fitting with a plain model, and checks the rules that a fit must keep. The model is
-// written from the ticket's words, and shares no code with the package. It takes the guess from
-// `detect`, which has a model of its own.
+// Compares `fit` with a plain model of "How a text is fitted" in README.md, and checks that a text
+// fits its own margin and unit. The model takes the guess from `detect`, which has one of its own.
 
 import indentation { FitRefusal, Unit }
 

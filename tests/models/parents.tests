@@ -1,0 +1,9 @@
+// Compares `parents` with a plain search back from each line.
+
+import indentation
+import ./sketches { Sketch, Width, parents_of, rows_of, text_of }
+
+test "parents agree with the model" (sketches: List<Sketch>, tab_width: Width) {
+  rows = rows_of(sketches)
+  expect indentation.parents(text_of(rows), tab_width) == parents_of(rows, tab_width)
+}
