@@ -15,7 +15,9 @@ fn endings_of(text: Str) -> Text {
 }
 
 // Removes each run of whitespace that's a whole line, if the text's line endings survive that.
-fn emptied(text: Str) -> Text {
+// It finds that out by trying, so it doesn't rely on the rule about a CR and an LF in
+// `lines.emptied`.
+fn without_blank_runs(text: Str) -> Text {
   var done = "", run = ""
   for at, byte in text.bytes {
     if byte is ' ' | '\t' {
@@ -40,10 +42,10 @@ test "blank lines are emptied wherever the line endings survive it" {
     expect parents(strip_margin(text, 1), 1) == parents(text, 1)
 
     // A last line in column 0 leaves no margin, so only blank lines change.
-    expect strip_margin(text + "\na", 1) == emptied(text + "\na")
+    expect strip_margin(text + "\na", 1) == without_blank_runs(text + "\na")
 
     // A fit to the text's own margin and unit only converts the other lines.
     expect fit(text, :spaces(1), indentation.margin(text, 1), 1, :spaces(1))
-      == indentation.convert(emptied(text), :spaces, 1)
+      == indentation.convert(without_blank_runs(text), :spaces, 1)
   }
 }

@@ -1,7 +1,8 @@
 // Compares `convert` with a plain model.
 
 import indentation { Style }
-import ./sketches { Sketch, Width, column_of, moved_to, rows_of, text_of }
+import ./lines { column_of, text_of }
+import ./sketches { Sketch, Width, moved_to, rows_of }
 
 test "converting agrees with the model" (sketches: List<Sketch>, style: Style, tab_width: Width) {
   rows = rows_of(sketches)

@@ -2,6 +2,10 @@
 // lines it takes as evidence, on texts that are full of brackets.
 
 import indentation { Guess, Unit }
+import ./lines {
+  Row, Written, column_of, content_of, end_of, open_brackets, opens_comment, parent_of, text_of,
+  through_bracket,
+}
 
 type Width = Int where 1 <= it <= 8
 type Tabs = Int where 0 <= it <= 2
@@ -40,45 +44,14 @@ table Letter | written: Str {
 
 type Piece = opening(Bracket) | closing(Bracket) | filler(Filler)
 
-// The content has no whitespace in front.
-data Row { indent: Text, content: Text }
-
-fn content_of(pieces: [Piece]) -> Text {
-  written = pieces.map(piece => match piece {
-    :opening(bracket) => bracket.opening
-    :closing(bracket) => bracket.closing
-    :filler(filler) => filler.written
-  })
-
-  written.join("").trim_start()
-}
-
-// What's shown in each column of a line.
-fn cells_of(line: Str, tab_width: Int) -> List<Char> {
-  var cells = List<Char>()
-  for character in line.chars {
-    cells.push(character)
-    while character == '\t' and cells.size % tab_width != 0 { cells.push(' ') }
+Piece is Written {
+  fn text(self) -> Text {
+    match self {
+      :opening(bracket) => bracket.opening
+      :closing(bracket) => bracket.closing
+      :filler(filler) => filler.written
+    }
   }
-
-  cells
-}
-
-fn column_of(row: Row, tab_width: Int) -> Int { cells_of(row.indent, tab_width).size }
-
-fn open_brackets(cells: [Char]) -> List<Int> {
-  var open = List<Int>()
-  for column, cell in cells {
-    if cell is '(' | '[' | '{' { open.push(column) }
-    if cell is ')' | ']' | '}' { _ = open.pop() }
-  }
-
-  open
-}
-
-fn is_lined_up(head: Row, column: Int, tab_width: Int) -> Bool {
-  open_brackets(cells_of(head.indent + head.content, tab_width)).has(column - 1)
-    and not Bracket.all.any(bracket => head.content.trim_end().ends_with(bracket.opening))
 }
 
 fn guess_of(rows: [Row], tab_width: Int) -> Guess {
@@ -86,11 +59,10 @@ fn guess_of(rows: [Row], tab_width: Int) -> Guess {
   for at, row in rows {
     if row.content == "" { continue }
     column = column_of(row, tab_width)
-    parent = rows[..at].last_where(it => it.content != "" and column_of(it, tab_width) < column)
-    if parent is some(head) {
+    if parent_of(rows, at, tab_width) is some(parent) {
+      head = rows[parent]
       step = column - column_of(head, tab_width)
-      if head.content.starts_with("/*") and not head.content.contains("*/") { continue }
-      if is_lined_up(head, column, tab_width) { continue }
+      if opens_comment(head) or through_bracket(head, column, tab_width) is not none { continue }
       votes.push(
         if row.indent.count("\t") > head.indent.count("\t") { :tab } else { :spaces(step) }
       )
@@ -109,8 +81,7 @@ fn guess_of(rows: [Row], tab_width: Int) -> Guess {
 }
 
 fn expect_same_guess(rows: [Row], tab_width: Width) {
-  text = rows.map(row => row.indent + row.content).join("\n")
-  expect indentation.detect(text, tab_width) == guess_of(rows, tab_width)
+  expect indentation.detect(text_of(rows), tab_width) == guess_of(rows, tab_width)
 }
 
 // Wherever a body starts under `head`, it settles the unit by itself, and it keeps a block in
@@ -128,7 +99,7 @@ fn expect_body_is_evidence(head: Str) {
 
 test "a heading that closes all its brackets has a body" (pieces: List<Piece>, closer: Bracket) {
   var head = "a" + content_of(pieces.first_items(12))
-  while not open_brackets(head.char_list()).is_empty() { head += closer.closing }
+  while not open_brackets(head).is_empty() { head += closer.closing }
   expect_body_is_evidence(head)
 }
 
@@ -176,7 +147,7 @@ test "lines at every column under one heading agree with the model" (
   tab_width: Width,
 ) {
   head = Row { indent: " ".repeat(margin), content: "a" + content_of(pieces.first_items(12)) }
-  end = cells_of(head.indent + head.content, tab_width).size
+  end = end_of(head.indent + head.content, tab_width)
 
   // Each new line is left of those before it, so they're all children of the heading.
   var rows: List<Row> = [head]
@@ -195,7 +166,7 @@ test "arguments under their first one aren't evidence, whatever comes before the
   tab_width: Width,
 ) {
   call = " ".repeat(margin) + "f" + content_of(pieces) + bracket.opening
-  lined_up = " ".repeat(cells_of(call, tab_width).size)
+  lined_up = " ".repeat(end_of(call, tab_width))
   expect indentation.detect("{call}a,\n{lined_up}b,\n{lined_up}c", tab_width) == :missing
 }
 

@@ -2,12 +2,18 @@
 // fits its own margin and unit. The model takes the guess from `detect`, which has one of its own.
 
 import indentation { FitRefusal, Unit }
+import ./lines {
+  Row, Written, column_of, content_of, emptied, end_of, first_with_new_parent, margin_of,
+  opens_comment, parent_of, text_of, through_bracket,
+}
 
 type Width = Int where 1 <= it <= 5
 type Tabs = Int where 0 <= it <= 2
 type Spaces = Int where 0 <= it <= 9
 type Level = Unit where it is :tab or (it is :spaces(count) and 1 <= count <= 5)
 
+// There are fewer pieces than for the guess, so that more lines open a comment or have a tab before
+// a bracket.
 table Piece     | written: Str {
   letter        | "a"
   accented      | "é"
@@ -19,13 +25,13 @@ table Piece     | written: Str {
   comment_end   | "*/"
 }
 
+Piece is Written {
+  fn text(self) -> Text { @written }
+}
+
 type Sketch = (Tabs, Spaces, List<Piece>)
 
-// The content has no whitespace in front.
-data Row { indent: Text, content: Text }
 data Request { old_unit: Level?, new_unit: Level, target: Spaces, tab_width: Width }
-
-fn content_of(pieces: [Piece]) -> Text { pieces.map(piece => piece.written).join("").trim_start() }
 
 fn rows_of(sketches: [Sketch]) -> List<Row> {
   sketches.map(((tabs, spaces, pieces)) => Row {
@@ -34,59 +40,20 @@ fn rows_of(sketches: [Sketch]) -> List<Row> {
   })
 }
 
-fn text_of(rows: [Row]) -> Text { rows.map(row => row.indent + row.content).join("\n") }
-
-// The model's lines all end with an LF, so emptying one never joins two endings.
-fn emptied(rows: [Row]) -> List<Row> {
-  rows.map(row => if row.content == "" { Row { indent: "", content: "" } } else { row })
-}
-
-fn end_of(line: Str, tab_width: Int) -> Int {
-  var column = 0
-  for character in line.chars {
-    column += 1
-    while character == '\t' and column % tab_width != 0 { column += 1 }
-  }
-
-  column
-}
-
 fn width_of(unit: Unit, tab_width: Int) -> Int {
   if unit is :spaces(count) { count } else { tab_width }
 }
 
-fn parent_of(rows: [Row], line: Int, tab_width: Int) -> Int? {
-  if rows[line].content == "" { return none }
-  column = end_of(rows[line].indent, tab_width)
-  rows[..line].find_last_where(row => row.content != "" and end_of(row.indent, tab_width) < column)
-}
-
 fn twin_of(rows: [Row], line: Int, margin: Int, old_width: Int?, tab_width: Int) -> Int? {
   width = try old_width
-  column = end_of(rows[line].indent, tab_width)
+  column = column_of(rows[line], tab_width)
   if (column - margin) % width != 0 { return none }
   nearest = try rows[..line].find_last_where(row => {
-    start = end_of(row.indent, tab_width)
+    start = column_of(row, tab_width)
     row.content != "" and (start - margin) % width == 0 and start <= column
   })
 
-  if end_of(rows[nearest].indent, tab_width) == column { nearest } else { none }
-}
-
-fn opens_comment(head: Row) -> Bool {
-  head.content.starts_with("/*") and not head.content.contains("*/")
-}
-
-// The content up to and including the bracket that a line in `column` is lined up after.
-fn through_bracket(head: Row, column: Int, tab_width: Int) -> Text? {
-  if head.content.trim_end().ends_with("(") { return none }
-  var open = List<Text>()
-  for at, byte in head.content.bytes {
-    if byte == '(' { open.push(head.content[..at + 1]) }
-    if byte == ']' { _ = open.pop() }
-  }
-
-  open.first_where(part => end_of(head.indent + part, tab_width) == column)
+  if column_of(rows[nearest], tab_width) == column { nearest } else { none }
 }
 
 fn fitted(rows: [Row], request: Request) -> Text {
@@ -98,16 +65,16 @@ fn fitted(rows: [Row], request: Request) -> Text {
     (none, :missing) => none
   }
 
-  margin = rows.filter(row => row.content != "").map(row => end_of(row.indent, tab_width)).min()
+  margin = margin_of(rows, tab_width)
   var after = emptied(rows)
   for line, row in rows {
     if row.content == "" { continue }
-    column = end_of(row.indent, tab_width)
-    var step = column - (margin else 0), base = " ".repeat(target)
+    column = column_of(row, tab_width)
+    var step = column - margin, base = " ".repeat(target)
     var is_in_comment = false, bracket: Text? = none
     if new_unit is :tab { base = base.replace(" ".repeat(tab_width), "\t") }
     if parent_of(rows, line, tab_width) is some(parent) {
-      step = column - end_of(rows[parent].indent, tab_width)
+      step = column - column_of(rows[parent], tab_width)
       base = after[parent].indent
       is_in_comment = opens_comment(rows[parent])
       bracket = through_bracket(rows[parent], column, tab_width)
@@ -127,22 +94,20 @@ fn fitted(rows: [Row], request: Request) -> Text {
       base + " ".repeat(end_of(base + part, tab_width) - end_of(base, tab_width))
     } else if old_width is some(width) and step % width == 0 {
       base + level.repeat(step / width)
-    } else if twin_of(rows, line, margin else 0, old_width, tab_width) is some(twin) {
+    } else if twin_of(rows, line, margin, old_width, tab_width) is some(twin) {
       after[twin].indent
     } else {
       base + " ".repeat(step)
     }
 
-    new_column = end_of(after[line].indent, tab_width)
+    new_column = column_of(after[line], tab_width)
     if new_unit is :tab and row.indent.replace("\t", "") == "" and new_column % tab_width == 0 {
       after[line].indent = "\t".repeat(new_column / tab_width)
     }
   }
 
-  for line in 0..rows.size {
-    if parent_of(after, line, tab_width) != parent_of(rows, line, tab_width) {
-      fail FitRefusal.changes_parent(line)
-    }
+  if first_with_new_parent(rows, after, tab_width) is some(line) {
+    fail FitRefusal.changes_parent(line)
   }
 
   text_of(after)

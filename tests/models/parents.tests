@@ -1,7 +1,8 @@
 // Compares `parents` with a plain search back from each line.
 
 import indentation
-import ./sketches { Sketch, Width, parents_of, rows_of, text_of }
+import ./lines { parents_of, text_of }
+import ./sketches { Sketch, Width, rows_of }
 
 test "parents agree with the model" (sketches: List<Sketch>, tab_width: Width) {
   rows = rows_of(sketches)

@@ -2,9 +2,8 @@
 
 import indentation { Block, Refusal, Style }
 import sim
-import ./sketches {
-  Content, Gap, Row, Sketch, Width, column_of, moved_to, parent_of, rows_of, text_of,
-}
+import ./lines { Row, column_of, first_with_new_parent, parent_of, text_of }
+import ./sketches { Content, Gap, Sketch, Width, moved_to, rows_of }
 
 type Small = Int where -9 <= it <= 9
 
@@ -29,10 +28,8 @@ fn shifted(rows: [Row], block: Block, distance: Int, style: Style, tab_width: In
     after[line] = moved_to(row, column, style, tab_width)
   }
 
-  for line in 0..rows.size {
-    if parent_of(after, line, tab_width) != parent_of(rows, line, tab_width) {
-      fail Refusal.changes_parent(line)
-    }
+  if first_with_new_parent(rows, after, tab_width) is some(line) {
+    fail Refusal.changes_parent(line)
   }
 
   text_of(after)

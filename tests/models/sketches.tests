@@ -1,7 +1,8 @@
-// Draws the texts for the models of parents, converting, stripping and shifting. Each is built from
-// rows, so a model knows its lines without parsing it. None of this comes from the package.
+// Draws and re-indents the rows for the models of parents, converting, stripping and shifting.
+// Those calls never read a line's content, so it's the indentation and the endings that vary most.
 
 import indentation { Style }
+import ./lines { Row }
 
 pub type Gap = space | tab
 pub type Width = Int where 1 <= it <= 8
@@ -20,7 +21,6 @@ pub table Ending | written: Str {
 }
 
 pub data Sketch { gaps: List<Gap>, content: Content, ending: Ending }
-pub data Row { indent: Text, content: Text, ending: Text }
 
 pub fn rows_of(sketches: [Sketch]) -> List<Row> {
   var rows = List<Row>()
@@ -35,27 +35,9 @@ pub fn rows_of(sketches: [Sketch]) -> List<Row> {
     rows.push(Row { indent, content: sketch.content.written, ending: sketch.ending.written })
   }
 
-  if edit rows.last() is some(last) {
-    last.ending = ""
-  } else {
-    rows.push(Row { indent: "", content: "", ending: "" })
-  }
-
+  // Even an empty text has a line.
+  if rows.is_empty() { rows.push(Row { indent: "", content: "" }) }
   rows
-}
-
-pub fn text_of(rows: [Row]) -> Text {
-  rows.map(row => row.indent + row.content + row.ending).join("")
-}
-
-pub fn column_of(row: Row, tab_width: Int) -> Int {
-  var column = 0
-  for byte in row.indent.bytes {
-    column += 1
-    while byte == '\t' and column % tab_width != 0 { column += 1 }
-  }
-
-  column
 }
 
 pub fn moved_to(row: Row, column: Int, style: Style, tab_width: Int) -> Row {
@@ -65,14 +47,4 @@ pub fn moved_to(row: Row, column: Int, style: Style, tab_width: Int) -> Row {
     ..row,
     indent: if style is :tabs { spaces.replace(" ".repeat(tab_width), "\t") } else { spaces },
   }
-}
-
-pub fn parent_of(rows: [Row], line: Int, tab_width: Int) -> Int? {
-  if rows[line].content == "" { return none }
-  column = column_of(rows[line], tab_width)
-  rows[..line].find_last_where(row => row.content != "" and column_of(row, tab_width) < column)
-}
-
-pub fn parents_of(rows: [Row], tab_width: Int) -> List<Int?> {
-  List.filled_by(rows.size, line => parent_of(rows, line, tab_width))
 }

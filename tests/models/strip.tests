@@ -2,7 +2,8 @@
 // README.md.
 
 import indentation
-import ./sketches { Gap, Row, Sketch, Width, column_of, moved_to, parents_of, rows_of, text_of }
+import ./lines { Row, column_of, emptied, margin_of, parents_of, text_of }
+import ./sketches { Gap, Sketch, Width, moved_to, rows_of }
 
 // Takes the margin off a byte at a time, and rewrites the line only if that misses its column.
 fn without_margin(row: Row, margin: Int, tab_width: Int) -> Row {
@@ -32,19 +33,8 @@ fn without_prefix(rows: [Row], tab_width: Int) -> List<Row>? {
   })
 }
 
-// A blank line loses its whitespace, unless that would leave a CR just before its LF.
-fn emptied(rows: [Row]) -> List<Row> {
-  var after = List<Row>()
-  for row in rows {
-    would_join = text_of(after).ends_with("\r") and row.ending.starts_with("\n")
-    after.push(if row.content == "" and not would_join { Row { ..row, indent: "" } } else { row })
-  }
-
-  after
-}
-
 fn expect_same_strip(rows: [Row], tab_width: Width) {
-  margin = rows.filter(row => row.content != "").map(row => column_of(row, tab_width)).min() else 0
+  margin = margin_of(rows, tab_width)
   expect indentation.margin(text_of(rows), tab_width) == margin
 
   stripped = indentation.strip_margin(text_of(rows), tab_width)
@@ -79,7 +69,7 @@ test "every strip of three lines with up to three tabs and spaces agrees with th
   for shape in 0..indents.size.pow(3) {
     rows = List.filled_by(3, line => {
       indent = indents[shape / indents.size.pow(line) % indents.size]
-      Row { indent, content: "a", ending: if line < 2 { "\n" } else { "" } }
+      Row { indent, content: "a" }
     })
 
     expect_same_strip(rows, tab_width)
