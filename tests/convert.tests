@@ -17,3 +17,9 @@ test "converting leaves all but the indentation alone" {
 test "converting leaves blank lines as they are" {
   expect convert("a\n    \n    b\n", :tabs, 4) == "a\n    \n\tb\n"
 }
+
+test "converting rewrites the whitespace after a byte order mark, and not what's before it" {
+  text = " \u{feff}\t a\r      b"
+  expect convert(text, :tabs, 4) == " \u{feff}\t a\r\t  b"
+  expect convert(text, :spaces, 4) == " \u{feff}     a\r      b"
+}

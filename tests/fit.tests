@@ -66,10 +66,29 @@ test "spaces that line up an argument stay spaces, even if they reach a tab stop
   expect fit("foo(a,\n    b)\n", :tab, 4, 4) == "\tfoo(a,\n\t    b)\n"
 }
 
+test "a lined-up condition keeps its spaces beside a body in tabs, even if it's fitted again" {
+  fitted = "if (a &&\n    b) \{\n\tc;\n}\n"
+  expect fit("if (a &&\n    b) \{\n  c;\n}\n", :tab, 0, 4) == fitted
+  expect fit(fitted, :tab, 0, 4) == fitted
+}
+
 test "a mixed guess is refused with its unit, and a unit that's given is used" {
   text = "def f(\n        a):\n    return a +\n           b\n"
   expect fit(text, :spaces(2), 0, 4) fails :mixed_guess(:spaces(8))
   expect fit(text, :spaces(2), 0, 4, :spaces(4)) == "def f(\n    a):\n  return a +\n         b\n"
+}
+
+test "a text in both styles is fitted only if its old unit is given" {
+  text = "a\n\tb\n\tc\nd\n    e\n"
+  expect fit(text, :spaces(2), 0, 4) fails :mixed_guess(:tab)
+  expect fit(text, :spaces(2), 0, 4, :tab) == "a\n  b\n  c\nd\n  e\n"
+}
+
+test "a text with an oddly indented comment is fitted once three quarters of its votes agree" {
+  end = "  # x\r\n \r\n    c"
+  expect fit("a:\r\n" + "    b\r\n".repeat(6) + end, :tab, 0, 4)
+    == "a:\r\n" + "\tb\r\n".repeat(6) + "  # x\r\n\r\n\tc"
+  expect fit("a:\r\n" + "    b\r\n".repeat(5) + end, :tab, 0, 4) fails :mixed_guess(:spaces(4))
 }
 
 test "a unit that's given is used even if the guess is clear" {

@@ -15,3 +15,7 @@ test "the tab width decides how tabs nest with spaces" {
   expect parents("    a\n\tb", 4) == [none, none]
   expect parents("    a\n\tb", 8) == [none, some(0)]
 }
+
+test "parents are found across every kind of ending, and after a byte order mark" {
+  expect parents("\u{feff}a\r\tb\r\n  c\n", 4) == [none, some(0), some(0), none]
+}

@@ -59,6 +59,13 @@ test "a refusal names the first line at fault, and the edge comes before a paren
   expect shift("a\n  b\n c", :lines(1, 4), -2, :spaces, 4) fails :no_such_block
 }
 
+test "a block can move left until it would adopt a later line, or pass the edge" {
+  text = "a\n\t\tb\n\t\t\tc\n \n\td\n"
+  expect shift(text, :headed_by(1), -2, :tabs, 4) == "a\n\t  b\n\t\t  c\n \n\td\n"
+  expect shift(text, :headed_by(1), -5, :tabs, 4) fails :changes_parent(4)
+  expect shift(text, :headed_by(1), -9, :tabs, 4) fails :past_left_edge(1)
+}
+
 test "siblings needn't stay lined up" {
   expect shift("a\n  b\n  c", :lines(1, 2), 2, :spaces, 4) == "a\n    b\n  c"
 }

@@ -72,6 +72,12 @@ test "a line can move left by less than the margin that's reported" {
   expect margin(text, 4) == 2
 }
 
+test "a prefix can have both tabs and spaces" {
+  text = "\t a\n\t \tb\n\t \t  c\n"
+  expect margin(text, 4) == 5
+  expect strip_margin(text, 4) == "a\n\tb\n\t  c\n"
+}
+
 test "a margin is stripped by columns if any line lacks its characters, or has a space after them" {
   expect strip_margin("  a\n  \tb\n     c\n", 4) == "a\n  b\n   c\n"
   expect strip_margin("  a\n\tb\n", 4) == "a\n  b\n"
