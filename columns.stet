@@ -70,10 +70,11 @@ pub fn width(indent: Str, tab_width: TabWidth) -> Int {
   column
 }
 
-fn advance(column: Int, byte: u8, tab_width: TabWidth) -> Int {
+// Returns the column after a tab or a space in `column`.
+pub fn advance(column: Int, byte: u8, tab_width: TabWidth) -> Int {
   proved require 0 <= column <= max_column
 
-  if byte == '\t' { column - column % tab_width + tab_width } else { column + 1 }
+  if byte == '\t' { next_stop(column, tab_width) } else { column + 1 }
 }
 
 // Like `advance`, for a byte that may be part of any character.
@@ -122,61 +123,4 @@ pub spec fn is_written_in(indent: [u8], style: Style, tab_width: TabWidth) -> Bo
   every at, byte in indent {
     byte == if at < tabs { '\t' } else { ' ' }
   }
-}
-
-// Holds if the first `cut` bytes of `indent` are just the margin, and the others have the right
-// width without them.
-pub spec fn is_clean_cut(indent: [u8], cut: Int, margin: Int, tab_width: TabWidth) -> Bool {
-  0 <= cut <= indent.size
-    and column_after(indent[..cut], tab_width) == margin
-    and column_after(indent[cut..], tab_width) == column_after(indent, tab_width) - margin
-}
-
-// What's `left` of `indent` without the margin is as it was written, if there's a clean cut.
-// Otherwise it's rewritten in tabs.
-pub spec fn is_left_from(left: [u8], indent: [u8], margin: Int, tab_width: TabWidth) -> Bool {
-  opaque
-
-  cut = range_list(0, indent.size + 1).find_where(at => is_clean_cut(indent, at, margin, tab_width))
-  if cut is some(at) { left == indent[at..] } else { is_written_in(left, :tabs, tab_width) }
-}
-
-// Returns `indent` with `margin` columns taken off its front. What's left is kept as it was
-// written, such as spaces that align a line after its tabs, unless a tab in it would now stop
-// somewhere else.
-pub fn without_margin(indent: Str, margin: Int, tab_width: TabWidth) -> Text {
-  proved require is_indent(indent) and 0 <= margin <= column_after(indent, tab_width)
-  claim column_after(result, tab_width) == column_after(indent, tab_width) - margin
-  claim is_indent(result)
-  claim if margin == 0 { result == indent }
-  claim is_left_from(result, indent, margin, tab_width)
-  claim if margin % tab_width == 0 or not indent.has('\t') { indent.ends_with(result) }
-
-  var cut = 0, column = 0
-  while cut < indent.size and column < margin {
-    invariant 0 <= cut <= indent.size and column == column_after(indent.bytes[..cut], tab_width)
-    invariant every earlier in 0..cut { column_after(indent.bytes[..earlier], tab_width) < margin }
-    invariant column <= margin
-      or (column % tab_width == 0 and margin % tab_width != 0 and indent.has('\t'))
-
-    column = advance(column, indent[cut], tab_width)
-    cut += 1
-  }
-
-  // No other cut is clean, since an earlier one falls short of the margin and a later one passes
-  // it.
-  prove every later in cut + 1..=indent.size {
-    column_after(indent.bytes[..later], tab_width) > margin
-  }
-
-  // A cut that passed the margin is at a tab stop, so what follows it is too narrow to be kept.
-  prove if column % tab_width == 0 or not indent.has('\t') {
-    column_after(indent, tab_width) == column + column_after(indent.bytes[cut..], tab_width)
-  } by {
-    widths_add_up(indent, cut, tab_width)
-  }
-
-  rest = indent[cut..]
-  target = width(indent, tab_width) - margin
-  if width(rest, tab_width) == target { rest } else { spelled(target, :tabs, tab_width) }
 }

@@ -1,6 +1,6 @@
 // Decides whether a strip takes characters or columns off each line, and what that leaves.
 
-import ./columns { TabWidth, column_after, is_indent }
+import ./columns { TabWidth, column_after, is_indent, is_written_in }
 import ./layout { Layout }
 import ./nesting { margin_of }
 import ./rows { rows_of, starts_of }
@@ -33,6 +33,23 @@ pub spec fn new_column(column: Int, margin: Int, has_prefix: Bool, tab_width: Ta
   }
 }
 
+// Holds if the first `cut` bytes of `indent` are just the margin, and the others have the right
+// width without them.
+spec fn is_clean_cut(indent: [u8], cut: Int, margin: Int, tab_width: TabWidth) -> Bool {
+  0 <= cut <= indent.size
+    and column_after(indent[..cut], tab_width) == margin
+    and column_after(indent[cut..], tab_width) == column_after(indent, tab_width) - margin
+}
+
+// What's `left` of `indent` without the margin is as it was written, if there's a clean cut.
+// Otherwise it's rewritten in tabs.
+spec fn is_without_margin(left: [u8], indent: [u8], margin: Int, tab_width: TabWidth) -> Bool {
+  opaque
+
+  cut = range_list(0, indent.size + 1).find_where(at => is_clean_cut(indent, at, margin, tab_width))
+  if cut is some(at) { left == indent[at..] } else { is_written_in(left, :tabs, tab_width) }
+}
+
 // Holds if `left` is what a strip leaves of a non-blank line's `indent`.
 pub spec fn is_left_from(
   left: [u8],
@@ -43,7 +60,7 @@ pub spec fn is_left_from(
 ) -> Bool {
   match prefix {
     some(removed) => removed + left == indent
-    none => columns.is_left_from(left, indent, margin, tab_width)
+    none => is_without_margin(left, indent, margin, tab_width)
   }
 }
 
@@ -87,7 +104,7 @@ pub fn indents(layout: Layout, tab_width: TabWidth) -> List<Text> {
 
   layout.lines.map(line => {
     if line.is_blank() { return "" }
-    columns.without_margin(line.indent, margin, tab_width)
+    without_margin(line.indent, margin, tab_width)
   })
 }
 
@@ -119,4 +136,48 @@ fn without_prefix(indent: Str, prefix: Str, tab_width: TabWidth) -> Text {
 
   proof columns.tab_after_cut(indent, prefix.size, tab_width)
   indent[prefix.size..]
+}
+
+// Returns `indent` with `margin` columns taken off its front. What's left is kept as it was
+// written, such as spaces that align a line after its tabs, unless a tab in it would now stop
+// somewhere else.
+fn without_margin(indent: Str, margin: Int, tab_width: TabWidth) -> Text {
+  proved require is_indent(indent) and 0 <= margin <= column_after(indent, tab_width)
+  claim column_after(result, tab_width) == column_after(indent, tab_width) - margin
+  claim is_indent(result)
+  claim if margin == 0 { result == indent }
+  claim is_without_margin(result, indent, margin, tab_width)
+  claim if margin % tab_width == 0 or not indent.has('\t') { indent.ends_with(result) }
+
+  var cut = 0, column = 0
+  while cut < indent.size and column < margin {
+    invariant 0 <= cut <= indent.size and column == column_after(indent.bytes[..cut], tab_width)
+    invariant every earlier in 0..cut { column_after(indent.bytes[..earlier], tab_width) < margin }
+    invariant column <= margin
+      or (column % tab_width == 0 and margin % tab_width != 0 and indent.has('\t'))
+
+    column = columns.advance(column, indent[cut], tab_width)
+    cut += 1
+  }
+
+  // No other cut is clean, since an earlier one falls short of the margin and a later one passes
+  // it.
+  prove every later in cut + 1..=indent.size {
+    column_after(indent.bytes[..later], tab_width) > margin
+  }
+
+  // A cut that passed the margin is at a tab stop, so what follows it is too narrow to be kept.
+  prove if column % tab_width == 0 or not indent.has('\t') {
+    column_after(indent, tab_width) == column + column_after(indent.bytes[cut..], tab_width)
+  } by {
+    columns.widths_add_up(indent, cut, tab_width)
+  }
+
+  rest = indent[cut..]
+  target = columns.width(indent, tab_width) - margin
+  if columns.width(rest, tab_width) == target {
+    rest
+  } else {
+    columns.spelled(target, :tabs, tab_width)
+  }
 }

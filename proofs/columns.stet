@@ -18,7 +18,7 @@ proof fn tabs_then_spaces(indent: [u8], tabs: Int, tab_width: TabWidth) {
 
 // What follows a cut is as wide by itself as it was in place, if it starts at a tab stop or has no
 // tab.
-proof fn widths_add_up(indent: [u8], cut: Int, tab_width: TabWidth) {
+pub proof fn widths_add_up(indent: [u8], cut: Int, tab_width: TabWidth) {
   require 0 <= cut <= indent.size
   require column_after(indent[..cut], tab_width) % tab_width == 0 or not indent[cut..].has('\t')
   decreases indent.size
