@@ -123,7 +123,7 @@ fn steps_of(layout: Layout, starts: [Int?], parents: [Int?], plan: Plan) -> List
   claim every line, step in result { is_step_of(step, text, line, plan) }
 
   margin = nesting.margin(starts)
-  twins = nesting.twins(even_only(starts, margin, plan))
+  twins = nesting.twins(starts, margin, plan.old_unit.map(unit => unit.width(plan.tab_width)))
 
   leads = layout.lines.map(line => columns.width_before_tab(line.content))
   var shapes = layout.lines.map(line => shape_of(line, plan.tab_width))
@@ -153,21 +153,6 @@ fn steps_of(layout: Layout, starts: [Int?], parents: [Int?], plan: Plan) -> List
   }
 
   steps
-}
-
-// Keeps the columns that are a whole number of old units beyond the margin. Only the lines that
-// start in those can be twins.
-fn even_only(starts: [Int?], margin: Int, plan: Plan) -> List<Int?> {
-  proved require margin == nesting.margin_of(starts) and margin >= 0
-  claim result == placing.even_only(starts, plan)
-
-  starts.map(start => {
-    if start is some(column) and measured(column - margin, plan) is :levels(_) {
-      start
-    } else {
-      none
-    }
-  })
 }
 
 // The step of a child of `head` that starts in `column`. One level comes before lining up, since a

@@ -63,10 +63,73 @@ pub fn parents(starts: [Int?]) -> List<Int?> {
   claim every line in 0..starts.size { is_parent(starts, line, result[line]) }
   claim every line in 0..starts.size { result[line] == parent_of(starts, line) }
 
+  nearest_earlier(starts, :less)
+}
+
+pub type UnitWidth = Int where it > 0
+
+// Keeps the columns of the even lines, which start a whole number of units beyond the margin. The
+// other lines count as blank, and so do all of them if there's no unit.
+spec fn even_only(starts: [Int?], unit_width: UnitWidth?) -> [Int?] {
+  width = unit_width else return starts.map(_ => none)
+  least = margin_of(starts)
+  starts.map(start => {
+    if start is some(column) and (column - least) % width == 0 { start } else { none }
+  })
+}
+
+// For an even line, take the nearest earlier even line that's indented no more. That's its twin, if
+// the two start in the same column.
+pub spec fn twin_of(starts: [Int?], line: Int, unit_width: UnitWidth?) -> Int? {
+  require 0 <= line < starts.size
+  claim if result is some(twin) {
+    0 <= twin < line and starts[twin] == starts[line] and starts[line] is not none
+  }
+
+  at = nearest_of(even_only(starts, unit_width), line, :no_more) else return none
+  if starts[at] == starts[line] { at } else { none }
+}
+
+// Returns each line's twin, in a text whose margin is `least`.
+pub fn twins(starts: [Int?], least: Int, unit_width: UnitWidth?) -> List<Int?> {
+  proved require least == margin_of(starts) and least >= 0
+  claim result.size == starts.size
+  claim every line in 0..starts.size { result[line] == twin_of(starts, line, unit_width) }
+
+  width = unit_width else return List.filled(starts.size, none)
+  even = starts.map(start => {
+    if start is some(column) and (column - least) % width == 0 { start } else { none }
+  })
+
+  prove even == even_only(starts, unit_width)
+  nearest = nearest_earlier(even, :no_more)
+  List.filled_by(starts.size, line => {
+    if nearest[line] is some(at) and starts[at] == starts[line] { some(at) } else { none }
+  })
+}
+
+// How a line has to be indented, compared with a later one, for a search from that one to find it.
+type Indented = less | no_more
+
+spec fn is_indented(earlier: Int?, wanted: Indented, later: Int?) -> Bool {
+  is_left_of(earlier, later) or (wanted is :no_more and later is not none and earlier == later)
+}
+
+spec fn nearest_of(starts: [Int?], line: Int, wanted: Indented) -> Int? {
+  require 0 <= line < starts.size
+
+  starts[..line].find_last_where(start => is_indented(start, wanted, starts[line]))
+}
+
+// Returns, for each non-blank line, the nearest earlier one that's indented as `wanted`.
+fn nearest_earlier(starts: [Int?], wanted: Indented) -> List<Int?> {
+  claim result.size == starts.size
+  claim every line in 0..starts.size { result[line] == nearest_of(starts, line, wanted) }
+
   var found = List<Int?>(), previous: Int? = none
   for line, start in starts {
     invariant found.size == line
-    invariant every done in 0..line { is_parent(starts, done, found[done]) }
+    invariant every done in 0..line { found[done] == nearest_of(starts, done, wanted) }
     invariant every blank in (previous else -1) + 1..line { starts[blank] is none }
 
     column = start else {
@@ -74,13 +137,13 @@ pub fn parents(starts: [Int?]) -> List<Int?> {
       continue
     }
 
-    // The parent is the previous line or one of its ancestors. A line that's passed over here is
-    // never looked at again, so all of these searches together take linear time.
+    // It's the previous line, or the one that was found for that, and so on. A line that's passed
+    // over here is never looked at again, so all of these searches together take linear time.
     var candidate = previous
-    while candidate is some(at) and starts[at] is some(other) and other >= column {
+    while candidate is some(at) and starts[at] is some(other) and not wanted.holds(other, column) {
       invariant if candidate is some(next) { 0 <= next < line and starts[next] is not none }
       invariant every passed in (candidate else -1) + 1..line {
-        not is_left_of(starts[passed], start)
+        not is_indented(starts[passed], wanted, start)
       }
 
       decreases (candidate else -1) + 1
@@ -95,64 +158,11 @@ pub fn parents(starts: [Int?]) -> List<Int?> {
   found
 }
 
-// Holds if `line` is non-blank, and is indented no more than `other`.
-pub spec fn is_no_further(line: Int?, other: Int?) -> Bool {
-  line is some(left) and other is some(right) and left <= right
-}
-
-// The nearest earlier non-blank line that's indented no more than `line`.
-spec fn nearest_no_further(starts: [Int?], line: Int) -> Int? {
-  require 0 <= line < starts.size
-
-  starts[..line].find_last_where(start => is_no_further(start, starts[line]))
-}
-
-// That line is its twin, if the two start in the same column.
-pub spec fn twin_of(starts: [Int?], line: Int) -> Int? {
-  require 0 <= line < starts.size
-  claim if result is some(twin) {
-    0 <= twin < line and starts[twin] == starts[line] and starts[line] is not none
+fn Indented.holds(self, earlier: Int, later: Int) -> Bool {
+  match self {
+    :less => earlier < later
+    :no_more => earlier <= later
   }
-
-  at = nearest_no_further(starts, line) else return none
-  if starts[at] == starts[line] { at } else { none }
-}
-
-pub fn twins(starts: [Int?]) -> List<Int?> {
-  claim result.size == starts.size
-  claim every line in 0..starts.size { result[line] == twin_of(starts, line) }
-
-  var nearest = List<Int?>(), previous: Int? = none
-  for line, start in starts {
-    invariant nearest.size == line
-    invariant every done in 0..line { nearest[done] == nearest_no_further(starts, done) }
-    invariant every blank in (previous else -1) + 1..line { starts[blank] is none }
-
-    column = start else {
-      nearest.push(none)
-      continue
-    }
-
-    // As in `parents`, a line that's passed over is never looked at again.
-    var candidate = previous
-    while candidate is some(at) and starts[at] is some(other) and other > column {
-      invariant if candidate is some(next) { 0 <= next < line and starts[next] is not none }
-      invariant every passed in (candidate else -1) + 1..line {
-        not is_no_further(starts[passed], start)
-      }
-
-      decreases (candidate else -1) + 1
-
-      candidate = nearest[at]
-    }
-
-    nearest.push(candidate)
-    previous = line
-  }
-
-  List.filled_by(starts.size, line => {
-    if nearest[line] is some(at) and starts[at] == starts[line] { some(at) } else { none }
-  })
 }
 
 // The column of the least indented line, or 0 if all the lines are blank.

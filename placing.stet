@@ -20,6 +20,10 @@ pub spec fn old_unit_of(given: FitUnit?, guess: Guess) -> FitUnit? {
   given else if guess is :clear(unit) { FitUnit.of(unit) } else { none }
 }
 
+pub spec fn old_width(plan: Plan) -> nesting.UnitWidth? {
+  if plan.old_unit is some(unit) { width_of(unit, plan.tab_width) } else { none }
+}
+
 // How many old units there are in `step`, if they go into it evenly.
 pub spec fn multiple_of(step: Int, plan: Plan) -> Int? {
   unit = plan.old_unit else return none
@@ -78,19 +82,6 @@ pub spec fn levels_of(text: Str, line: Int, plan: Plan) -> Int? {
   levels_under(rows_of(text)[above].content, old_column(text, above, plan), column, plan)
 }
 
-// Keeps the columns of the even lines, which start a whole number of old units beyond the margin.
-// The other lines count as blank.
-pub spec fn even_only(starts: [Int?], plan: Plan) -> [Int?] {
-  unit = plan.old_unit else return starts.map(_ => none)
-  width = width_of(unit, plan.tab_width)
-  margin = margin_of(starts)
-  starts.map(start => if start is some(column) and (column - margin) % width == 0 {
-    start
-  } else {
-    none
-  })
-}
-
 // Holds if none of the rules that come before the twin's applies to a line in `column`.
 pub spec fn is_left_to_twin(content: [u8], start: Int, column: Int, plan: Plan) -> Bool {
   not opens_comment(content)
@@ -107,7 +98,7 @@ pub spec fn followed_twin(text: Str, line: Int, plan: Plan) -> Int? {
   above = parent_of(starts_of(text, plan.tab_width), line) else return none
   start = old_column(text, above, plan)
   if is_left_to_twin(rows_of(text)[above].content, start, old_column(text, line, plan), plan) {
-    twin_of(even_only(starts_of(text, plan.tab_width), plan), line)
+    twin_of(starts_of(text, plan.tab_width), line, old_width(plan))
   } else {
     none
   }

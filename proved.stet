@@ -372,7 +372,7 @@ pub proof fn level_lines_stay_level(
   }
 
   plan = Plan { old_unit, new_unit, target, tab_width }
-  prove nesting.twin_of(placing.even_only(before, plan), line) == some(twin)
+  prove nesting.twin_of(before, line, placing.old_width(plan)) == some(twin)
   placing.twins_stay_level(text, twin, line, plan)
 }
 

@@ -78,7 +78,7 @@ pub proof fn margin_goes_to_target(text: Str, line: Int, plan: Plan) {
 pub proof fn twins_stay_level(text: Str, twin: Int, line: Int, plan: Plan) {
   spec starts = starts_of(text, plan.tab_width)
 
-  require 0 <= line < starts.size and twin_of(even_only(starts, plan), line) == some(twin)
+  require 0 <= line < starts.size and twin_of(starts, line, old_width(plan)) == some(twin)
   require if parent_of(starts, line) is some(above) {
     content = rows_of(text)[above].content
     start = old_column(text, above, plan)
