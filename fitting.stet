@@ -2,7 +2,7 @@
 
 part proofs/fitting
 
-import ./alignment { Shape, is_alignment, shape_of }
+import ./alignment { Alignment }
 import ./columns { TabWidth, max_column, next_stop }
 import ./evidence
 import ./guessing { Unit }
@@ -124,29 +124,27 @@ fn steps_of(layout: Layout, starts: [Int?], parents: [Int?], plan: Plan) -> List
 
   margin = nesting.margin(starts)
   twins = nesting.twins(starts, margin, plan.old_unit.map(unit => unit.width(plan.tab_width)))
+  alignments = alignment.alignments(layout, starts, parents, plan.tab_width)
 
-  leads = layout.lines.map(line => columns.width_before_tab(line.content))
-  var shapes = layout.lines.map(line => shape_of(line, plan.tab_width))
   var steps = List<Step?>.filled(starts.size, none)
+  for at, start in starts {
+    invariant steps.size == starts.size
+    invariant every done in 0..at { is_step_of(steps[done], text, done, plan) }
+    invariant every left in at..steps.size { steps[left] is none }
 
-  // As in the guess, going up from the last line counts a parent's columns just once.
-  for at, parent in reverse parents {
-    invariant shapes.size == starts.size and steps.size == starts.size
-    invariant every i, shape in shapes { shape.describes(rows_of(text)[i], plan.tab_width) }
-    invariant every child in 0..at {
-      if parents[child] is some(above) { shapes[above].cursor.column < shapes[child].column }
-    }
-
-    // The lines from `at` on have their steps.
-    invariant every done in at..steps.size { is_step_of(steps[done], text, done, plan) }
-
-    // The others are still to do.
-    invariant every left in 0..at { steps[left] is none }
-
-    column = starts[at] else continue
-    steps[at] = match parent {
-      some(above) => step_under(edit shapes[above], leads[above], column, twins[at], plan)
-      none => measured(column - margin, plan)
+    column = start else continue
+    steps[at] = if parents[at] is some(above) and starts[above] is some(edge) {
+      proof step_follows_rules(
+        rows_of(text)[above].content,
+        edge,
+        column,
+        alignments[at],
+        twins[at],
+        plan,
+      )
+      step_under(edge, column, alignments[at], twins[at], plan)
+    } else {
+      measured(column - margin, plan)
     }
 
     prove steps[at] is some(step) and step.twin() == placing.followed_twin(text, at, plan)
@@ -155,44 +153,24 @@ fn steps_of(layout: Layout, starts: [Int?], parents: [Int?], plan: Plan) -> List
   steps
 }
 
-// The step of a child of `head` that starts in `column`. One level comes before lining up, since a
-// body often starts just after a bracket that's open, and several levels come after it. A twin
-// only counts if none of those applies.
-fn step_under(edit head: Shape, lead: Int, column: Int, twin: Int?, plan: Plan) -> Step {
-  proved require head.has_counted(plan.tab_width)
-  proved require 0 <= head.column and head.cursor.column < column <= max_column
-  proved require head.opens_comment == evidence.opens_comment(head.content)
-  proved require lead
-    == columns.characters_in(head.content.bytes[..columns.first_tab(head.content)])
-  claim head.is_same_line(old head)
-  claim head.has_counted(plan.tab_width) and head.cursor.column < column
-  claim result.is_sound()
-  claim result.level_count() == placing.levels_under(head.content, head.column, column, plan)
-  claim result.twin()
-    == if placing.is_left_to_twin(head.content, head.column, column, plan) { twin } else { none }
-  claim every base: Int {
-    if base >= 0 and result.twin() is none {
-      result.reach(base, plan)
-        == placing.column_under(head.content, head.column, column, base, plan)
-    }
-  } by {
-    if base >= 0 {
-      placing.bracket_moves(head.content, head.column, column, base, plan.tab_width)
-    }
-  }
+// The step of a line in `column`, whose parent starts in column `edge`. One level comes before
+// lining up, since a body often starts just after a bracket that's open, and several levels come
+// after it. A twin only counts if none of those applies.
+fn step_under(edge: Int, column: Int, lined_up: Alignment?, twin: Int?, plan: Plan) -> Step {
+  proved require 0 <= edge < column <= max_column
+  proved require if lined_up is some(:after_bracket(lead)) { lead >= 0 }
 
-  distance = column - head.column
-  if head.opens_comment { return :columns(distance) }
+  distance = column - edge
+  if lined_up is some(:in_comment) { return :columns(distance) }
   step = measured(distance, plan)
   if step is :levels(1) { return step }
-  if not is_alignment(edit head, column, plan.tab_width) {
-    return if step is :columns(_) and twin is some(line) { :level_with(line) } else { step }
+  if lined_up is some(:after_bracket(lead)) {
+    // A bracket with no tab before it moves just as its line does.
+    if distance <= lead { return :columns(distance) }
+    return :past_tab(PastTab { lead, rest: column - next_stop(edge + lead, plan.tab_width) })
   }
 
-  // A bracket with no tab before it moves just as its line does.
-  if distance <= lead { return :columns(distance) }
-  proof placing.bracket_moves(head.content, head.column, column, 0, plan.tab_width)
-  :past_tab(PastTab { lead, rest: column - next_stop(head.column + lead, plan.tab_width) })
+  if step is :columns(_) and twin is some(line) { :level_with(line) } else { step }
 }
 
 // A step is made of levels if the old unit goes into it evenly.

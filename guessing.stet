@@ -1,9 +1,9 @@
 // Guesses a text's indent unit. Each indented line votes for a unit, and the votes are counted.
 
-import ./alignment { Shape, is_alignment, shape_of }
+import ./alignment
 import ./columns { Style, TabWidth }
 import ./evidence { is_evidence, tabs_in, vote_of }
-import ./layout { Layout }
+import ./layout { Layout, Line }
 import ./nesting
 import ./rows { rows_of }
 
@@ -37,50 +37,44 @@ pub fn guess(layout: Layout, tab_width: TabWidth) -> Guess {
     evidence.mixes_styles(text, tab_width),
   )
 
-  var shapes = layout.lines.map(line => shape_of(line, tab_width))
+  starts = layout.columns(tab_width)
+  parents = nesting.parents(starts)
+  alignments = alignment.alignments(layout, starts, parents, tab_width)
+  tabs = layout.lines.map(line => count_tabs(line))
+
   var votes = List<Unit>(), any_begins_with_space = false, any_has_tab = false
-
-  // A line never starts right of an earlier sibling. So going up from the last line, a parent's
-  // cursor only has to move right, and its columns are counted once for all its children.
-  parents = nesting.parents(layout.columns(tab_width))
-  for at, parent in reverse parents {
-    invariant shapes.size == rows_of(text).size
-    invariant every i, shape in shapes { shape.describes(rows_of(text)[i], tab_width) }
-    invariant every child in 0..at {
-      if parents[child] is some(above) { shapes[above].cursor.column < shapes[child].column }
-    }
-
-    invariant votes.reversed()
-      == range_list(at, shapes.size).filter_map(done => vote_of(text, done, tab_width))
-    invariant any_has_tab == any done in at..shapes.size {
+  for at, line in layout.lines {
+    invariant votes == range_list(0, at).filter_map(done => vote_of(text, done, tab_width))
+    invariant any_has_tab == any done in 0..at {
       is_evidence(text, done, tab_width) and tabs_in(rows_of(text)[done]) > 0
     }
 
-    invariant any_begins_with_space == any done in at..shapes.size {
+    invariant any_begins_with_space == any done in 0..at {
       is_evidence(text, done, tab_width) and rows_of(text)[done].indent.starts_with(" ")
     }
 
-    // This line's vote goes in front of the later ones.
-    prove range_list(at, shapes.size) == [at] + range_list(at + 1, shapes.size)
-    line = layout.lines[at]
-    if line.is_blank() { continue }
+    prove range_list(0, at + 1) == range_list(0, at) + [at]
+    column = starts[at] else continue
+    if alignments[at] is not none { continue }
 
-    Shape { column, tabs, .. } = shapes[at]
-    if parent is some(above) {
-      edit head = shapes[above]
-      if is_alignment(edit head, column, tab_width) { continue }
-      votes.push(if tabs > head.tabs { :tab } else { :spaces(column - head.column) })
-    } else if tabs > 0 {
+    if parents[at] is some(above) and starts[above] is some(start) {
+      votes.push(if tabs[at] > tabs[above] { :tab } else { :spaces(column - start) })
+    } else if tabs[at] > 0 {
       // A margin of spaces has no vote, since it may be any number of units wide.
       votes.push(:tab)
     }
 
-    if tabs > 0 { any_has_tab = true }
+    if tabs[at] > 0 { any_has_tab = true }
     if line.indent.starts_with(" ") { any_begins_with_space = true }
   }
 
-  votes.reverse()
   verdict(votes, any_has_tab and any_begins_with_space)
+}
+
+fn count_tabs(line: Line) -> Int {
+  claim result == tabs_in(line.row()) by { evidence.one_byte_is_counted(line.indent, '\t') }
+
+  line.indent.count("\t")
 }
 
 // The unit with the most votes wins, and of several that tie, the one that was seen first.

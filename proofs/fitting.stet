@@ -102,3 +102,34 @@ proof fn placed_as_wanted(
 
   if bases[line] is some(above) { placed_as_wanted(text, bases, steps, moved, plan, above) }
 }
+
+proof fn step_follows_rules(
+  content: [u8],
+  edge: Int,
+  column: Int,
+  lined_up: Alignment?,
+  twin: Int?,
+  plan: Plan,
+) {
+  require 0 <= edge < column <= max_column
+  require if twin is some(line) { 0 <= line <= max_column }
+  require alignment.is_alignment_under(lined_up, content, edge, column, plan.tab_width)
+
+  spec step = step_under(edge, column, lined_up, twin, plan)
+  claim step.is_sound() by {
+    placing.bracket_moves(content, edge, column, 0, plan.tab_width)
+  }
+
+  claim step.level_count() == placing.levels_under(content, edge, column, plan)
+  claim step.twin()
+    == if placing.is_left_to_twin(content, edge, column, plan) { twin } else { none }
+  claim every base: Int {
+    if base >= 0 and step.twin() is none {
+      step.reach(base, plan) == placing.column_under(content, edge, column, base, plan)
+    }
+  } by {
+    if base >= 0 {
+      placing.bracket_moves(content, edge, column, base, plan.tab_width)
+    }
+  }
+}
