@@ -1,12 +1,15 @@
 // What a caller can count on, whatever the details of the rules. The claims in indentation.stet
 // restate those rules, so they'd share a mistake in one. These are about the harm that it would do.
+// The longer proofs are in proofs/proved.stet.
+
+part proofs/proved
 
 import ./brackets { heads_a_block }
 import ./columns
 import ./evidence { follows_anchor, head_of, opens_comment, step_from, vote_of, votes_of }
 import ./fitting { Plan }
 import ./indentation {
-  Column, Distance, FitUnit, Style, TabWidth, detect, fit, shift, strip_margin,
+  Column, Distance, FitUnit, Guess, Style, TabWidth, detect, fit, shift, strip_margin,
 }
 import ./letters { Swap }
 import ./nesting { is_left_of, is_under, parent_of }
@@ -14,6 +17,8 @@ import ./placing { width_of }
 import ./rows { rows_of, starts_of }
 import ./shifting
 import ./stripping
+
+// ---- Guessing ----
 
 // A line is in the body of a block if its parent closes all its brackets or ends with an opening
 // one, and doesn't open a comment.
@@ -80,29 +85,18 @@ pub proof fn steady_spaces_are_the_unit(text: Str, body: Int, count: Int, tab_wi
   prove every vote in votes_of(text, tab_width) { vote == :spaces(count) }
 }
 
+// Holds if the text is indented only with tabs.
+spec fn has_only_tabs(text: Str) -> Bool {
+  every row in rows_of(text) { row.content.size == 0 or not row.indent.has(' ') }
+}
+
 pub proof fn only_tabs_are_clear(text: Str, body: Int, tab_width: TabWidth) {
   require is_body(text, body, tab_width)
-  require every row in rows_of(text) { row.content.size == 0 or not row.indent.has(' ') }
+  require has_only_tabs(text)
   claim detect(text, tab_width) == :clear(:tab)
 
   a_body_is_never_ignored(text, body, tab_width)
   only_tabs_vote_for_a_tab(text, tab_width)
-}
-
-proof fn only_tabs_vote_for_a_tab(text: Str, tab_width: TabWidth) {
-  require every row in rows_of(text) { row.content.size == 0 or not row.indent.has(' ') }
-  claim detect(text, tab_width) is :clear(:tab) | :missing
-
-  // With only tabs, a line that's indented beyond its parent has more of them.
-  rows.split_is_well_formed(text.bytes[rows.preamble_size(text)..])
-  prove every row in rows_of(text) {
-    row.content.size == 0
-      or columns.column_after(row.indent, tab_width) == evidence.tabs_in(row) * tab_width
-  } by {
-    if row.content.size > 0 { evidence.only_tabs(row.indent, tab_width) }
-  }
-
-  prove every vote in votes_of(text, tab_width) { vote == :tab }
 }
 
 pub proof fn a_letter_never_changes_the_guess(
@@ -117,6 +111,20 @@ pub proof fn a_letter_never_changes_the_guess(
   letters.evidence_is_alike(swap, one, other, tab_width)
 }
 
+// ---- Stripping ----
+
+// Holds if `lifted` is `example` with `added` put before each line's indentation. The example has
+// no margin, and no non-blank line of it begins with a space.
+spec fn is_lifted(example: Str, lifted: Str, added: Str, tab_width: TabWidth) -> Bool {
+  lines = rows_of(example)
+  nesting.margin_of(starts_of(example, tab_width)) == 0
+    and (every row in lines { row.content.size == 0 or not row.indent.starts_with(" ") })
+    and rows.rows_match(lines, rows_of(lifted))
+    and every at, row in lines {
+      row.content.size == 0 or rows_of(lifted)[at].indent == added.bytes + row.indent
+    }
+}
+
 // Whatever whitespace was put before each line of an example in tabs, as in a comment, a strip
 // gives the example's own indentation back.
 pub proof fn a_lifted_example_keeps_its_tabs(
@@ -125,41 +133,15 @@ pub proof fn a_lifted_example_keeps_its_tabs(
   added: Str,
   tab_width: TabWidth,
 ) {
-  spec lines = rows_of(example)
-
-  require nesting.margin_of(starts_of(example, tab_width)) == 0
-  require every row in lines { row.content.size == 0 or not row.indent.starts_with(" ") }
-  require rows.rows_match(lines, rows_of(lifted))
-  require every at, row in lines {
-    row.content.size == 0 or rows_of(lifted)[at].indent == added.bytes + row.indent
-  }
-
+  require is_lifted(example, lifted, added, tab_width)
   claim if strip_margin(lifted, tab_width) returns stripped {
-    every at, row in lines { row.content.size == 0 or rows_of(stripped)[at] == row }
+    every at, row in rows_of(example) { row.content.size == 0 or rows_of(stripped)[at] == row }
   }
 
-  // Unless the example is all blank, it has a line in column 0, which now has just what was added.
-  if starts_of(example, tab_width).find(some(0)) is some(top) {
-    starts = starts_of(lifted, tab_width)
-    prove rows_of(lifted)[top].indent == added.bytes
-    prove nesting.margin_of(starts) <= columns.column_after(added, tab_width)
-
-    // A line that has more than that starts further right, so it isn't a least indented one.
-    if starts.find(some(nesting.margin_of(starts))) is some(least) {
-      rows.split_is_well_formed(example.bytes[rows.preamble_size(example)..])
-      prove rows.is_row(lines[least])
-      prove rows_of(lifted)[least].indent[..added.size] == added.bytes
-      columns.tab_after_cut(rows_of(lifted)[least].indent, added.size, tab_width)
-      prove rows_of(lifted)[least].indent == added.bytes
-    }
-
-    prove every row in rows_of(lifted) {
-      row.content.size == 0 or stripping.can_lose(row.indent, added)
-    }
-
-    prove stripping.prefix_of(lifted, tab_width) == some(added.bytes)
-  }
+  what_was_added_is_the_prefix(example, lifted, added, tab_width)
 }
+
+// ---- Shifting ----
 
 // An editor can always indent a whole text, or take off as much as its margin.
 pub proof fn a_whole_text_can_move(
@@ -186,6 +168,13 @@ pub proof fn a_block_is_a_line_and_its_descendants(starts: [Int?], head: Int, li
       and (parent == head or is_under(starts, head, parent)))
 }
 
+// ---- Fitting ----
+
+// Holds if `unit` is the one that's given, or none is and it's clearly guessed.
+spec fn is_old_unit(unit: FitUnit, given: FitUnit?, guess: Guess) -> Bool {
+  given == some(unit) or (given is none and guess == :clear(unit))
+}
+
 // A block's body is still a body, one level in, whatever brackets are open above it.
 pub proof fn one_old_unit_becomes_one_new_unit(
   text: Str,
@@ -196,7 +185,7 @@ pub proof fn one_old_unit_becomes_one_new_unit(
   target: Column,
   tab_width: TabWidth,
 ) {
-  require given == some(old_unit) or (given is none and detect(text, tab_width) == :clear(old_unit))
+  require is_old_unit(old_unit, given, detect(text, tab_width))
   require 0 <= line < rows_of(text).size
   require head_of(text, line, tab_width) is some(head)
     and not opens_comment(head.content)
@@ -222,7 +211,7 @@ pub proof fn a_text_fits_its_own_margin_and_unit(
   spec before = starts_of(text, tab_width)
 
   require target == nesting.margin_of(before)
-  require given == some(unit) or (given is none and detect(text, tab_width) == :clear(unit))
+  require is_old_unit(unit, given, detect(text, tab_width))
 
   claim not (fit(text, unit, target, tab_width, given) fails _)
   claim if fit(text, unit, target, tab_width, given) returns fitted {
@@ -230,11 +219,7 @@ pub proof fn a_text_fits_its_own_margin_and_unit(
   }
 
   plan = Plan { old_unit: unit, new_unit: unit, target, tab_width }
-  prove every line in 0..before.size { placing.wanted(text, plan)[line] == before[line] } by {
-    placing.line_stays(text, line, plan)
-  }
-
-  prove placing.wanted(text, plan) == before
+  every_line_stays(text, plan)
 }
 
 // Fitting a text of tabs to a tab changes none of its non-blank lines, whatever they hold.
@@ -244,7 +229,7 @@ pub proof fn a_text_of_tabs_keeps_them(
   target: Column,
   tab_width: TabWidth,
 ) {
-  require every row in rows_of(text) { row.content.size == 0 or not row.indent.has(' ') }
+  require has_only_tabs(text)
   require target == nesting.margin_of(starts_of(text, tab_width))
   require given is none or given == some(:tab)
 
@@ -253,7 +238,6 @@ pub proof fn a_text_of_tabs_keeps_them(
     every at, row in rows_of(text) { row.content.size == 0 or rows_of(fitted)[at] == row }
   }
 
-  before = starts_of(text, tab_width)
   only_tabs_vote_for_a_tab(text, tab_width)
   plan = Plan {
     old_unit: placing.old_unit_of(given, detect(text, tab_width)),
@@ -262,26 +246,9 @@ pub proof fn a_text_of_tabs_keeps_them(
     tab_width,
   }
 
-  prove every line in 0..before.size { placing.wanted(text, plan)[line] == before[line] } by {
-    placing.line_stays(text, line, plan)
-  }
-
-  prove placing.wanted(text, plan) == before
+  every_line_stays(text, plan)
   if fit(text, :tab, target, tab_width, given) returns fitted {
-    prove every at, row in rows_of(text) {
-      row.content.size == 0 or rows_of(fitted)[at].indent == row.indent
-    } by {
-      if row.content.size > 0 {
-        rows.split_is_well_formed(text.bytes[rows.preamble_size(text)..])
-        rows.split_is_well_formed(fitted.bytes[rows.preamble_size(fitted)..])
-        prove rows.is_row(row) and rows.is_row(rows_of(fitted)[at])
-        columns.step_adds_up(row.indent, 0, tab_width)
-        prove placing.keeps_tabs(row.indent, placing.new_column(text, at, plan), plan)
-        prove not rows_of(fitted)[at].indent.has(' ')
-        columns.step_adds_up(rows_of(fitted)[at].indent, 0, tab_width)
-        prove rows_of(fitted)[at].indent.size == row.indent.size
-      }
-    }
+    same_columns_take_the_same_tabs(text, fitted, plan)
   }
 }
 
@@ -357,7 +324,7 @@ pub proof fn level_lines_stay_level(
 ) {
   spec before = starts_of(text, tab_width)
 
-  require given == some(old_unit) or (given is none and detect(text, tab_width) == :clear(old_unit))
+  require is_old_unit(old_unit, given, detect(text, tab_width))
   require 0 <= twin < line < before.size and before[twin] == before[line]
   require is_even(text, line, old_unit, tab_width)
   require every between in twin + 1..line {
@@ -375,6 +342,8 @@ pub proof fn level_lines_stay_level(
   prove nesting.twin_of(before, line, placing.old_width(plan)) == some(twin)
   placing.twins_stay_level(text, twin, line, plan)
 }
+
+// ---- Blank lines, in a strip or a fit ----
 
 // A linter would flag such a line.
 spec fn has_stray_whitespace(text: Str) -> Bool {

@@ -50,6 +50,13 @@ pub proof fn split_is_well_formed(text: [u8]) {
   }
 }
 
+// `rows_of` is recursive, so a proof needs this to know that an indentation is all tabs and spaces.
+pub proof fn every_row_is_well_formed(text: [u8]) {
+  claim every row in rows_of(text) { is_row(row) }
+
+  split_is_well_formed(text[preamble_size(text)..])
+}
+
 pub proof fn first_row_reads_back(row: Row, rest: [u8]) {
   require is_row(row)
   require row.ending.size > 0 or rest.size == 0
