@@ -8,7 +8,7 @@ import ./evidence
 import ./guessing { Unit }
 import ./layout { Layout, Line }
 import ./nesting { nest_alike, parent_of }
-import ./placing { keeps_tabs, levels_of, wanted }
+import ./placing { levels_of, wanted }
 import ./rows { rows_of, starts_of }
 
 // A level of spaces can be as wide as a tab can.
@@ -34,14 +34,20 @@ Refusal is Shown {
 // What a fit is to do. There's no old unit if none was given and the guess is missing.
 pub data Plan { old_unit: FitUnit?, new_unit: FitUnit, target: Column, tab_width: TabWidth }
 
-// How far a line starts beyond its parent, or beyond the margin if it has none. Or it's level with
-// an earlier line, its twin.
-type Step = levels(Int) | columns(Int) | past_tab(PastTab) | level_with(Int)
+// A line goes a step beyond its base line, which is its parent or else the twin that it follows.
+// With no base line, the step is from the target.
+data Route { base_line: Int?, step: Step }
+
+type Step = levels(Int) | columns(Int) | past_tab(PastTab)
 
 // A line that's lined up after a bracket with a tab before it. The parent's first tab comes `lead`
 // columns into its content, and the line starts `rest` columns beyond that tab's stop. Wherever the
 // parent goes, neither number changes.
 data PastTab { lead: Int, rest: Int }
+
+// Where a line's route ends: in `column`, which is `distance` beyond where its base line went. If
+// its step is made of levels and the new unit is a tab, `tabs` is how many.
+data Place { base_line: Int?, column: Int, distance: Int, tabs: Int? }
 
 // Returns the old unit of a text whose caller didn't give one.
 pub fn guessed_unit(layout: Layout, tab_width: TabWidth) -> FitUnit? fails Refusal {
@@ -87,18 +93,8 @@ pub fn indents(layout: Layout, plan: Plan) -> List<Text> fails Refusal {
 
   starts = layout.columns(plan.tab_width)
   parents = nesting.parents(starts)
-  steps = steps_of(layout, starts, parents, plan)
-
-  // A line is placed and written from its base line, which is its parent unless it follows a twin.
-  bases = List.filled_by(steps.size, line => {
-    if steps[line] is some(:level_with(twin)) { some(twin) } else { parents[line] }
-  })
-
-  moved = placed(bases, steps, plan)
-  prove every line in 0..moved.size { moved[line] == wanted(text, plan)[line] } by {
-    placed_as_wanted(text, bases, steps, moved, plan, line)
-  }
-
+  places = places_of(layout, starts, parents, plan)
+  moved = places.map(place => place?.column)
   prove moved == wanted(text, plan)
 
   // This comes before anything is written, since a short text can have a huge result.
@@ -107,11 +103,11 @@ pub fn indents(layout: Layout, plan: Plan) -> List<Text> fails Refusal {
     if after[line] != parent { fail :changes_parent(line) }
   }
 
-  written(layout.lines, bases, steps, moved, plan)
+  written(layout, places, plan)
 }
 
-// Returns each line's step, or none for a blank line.
-fn steps_of(layout: Layout, starts: [Int?], parents: [Int?], plan: Plan) -> List<Step?> {
+// Returns each line's place, or none for a blank line.
+fn places_of(layout: Layout, starts: [Int?], parents: [Int?], plan: Plan) -> List<Place?> {
   spec text = layout.source
   proved require starts == starts_of(text, plan.tab_width) and parents.size == starts.size
   proved require every line, parent in parents { parent == parent_of(starts, line) }
@@ -120,57 +116,75 @@ fn steps_of(layout: Layout, starts: [Int?], parents: [Int?], plan: Plan) -> List
   }
 
   claim result.size == starts.size
-  claim every line, step in result { is_step_of(step, text, line, plan) }
+  claim every line, place in result { is_place_of(place, text, line, plan) }
 
   margin = nesting.margin(starts)
   twins = nesting.twins(starts, margin, plan.old_unit.map(unit => unit.width(plan.tab_width)))
   alignments = alignment.alignments(layout, starts, parents, plan.tab_width)
 
-  var steps = List<Step?>.filled(starts.size, none)
+  var places = List<Place?>()
+  places.reserve(starts.size)
   for at, start in starts {
-    invariant steps.size == starts.size
-    invariant every done in 0..at { is_step_of(steps[done], text, done, plan) }
-    invariant every left in at..steps.size { steps[left] is none }
+    invariant places.size == at
+    invariant every line, place in places { is_place_of(place, text, line, plan) }
 
-    column = start else continue
-    steps[at] = if parents[at] is some(above) and starts[above] is some(edge) {
-      proof step_follows_rules(
-        rows_of(text)[above].content,
-        edge,
-        column,
-        alignments[at],
-        twins[at],
-        plan,
-      )
-      step_under(edge, column, alignments[at], twins[at], plan)
-    } else {
-      measured(column - margin, plan)
+    column = start else {
+      places.push(none)
+      continue
     }
 
-    prove steps[at] is some(step) and step.twin() == placing.followed_twin(text, at, plan)
+    route = if parents[at] is some(above) and starts[above] is some(edge) {
+      proof route_follows_rules(text, at, above, alignments[at], twins[at], plan)
+      route_under(above, edge, column, alignments[at], twins[at], plan)
+    } else {
+      Route { base_line: none, step: measured(column - margin, plan) }
+    }
+
+    prove is_route_of(route, text, at, plan)
+    base: Int = if route.base_line is some(line) and places[line] is some(earlier) {
+      earlier.column
+    } else {
+      plan.target
+    }
+
+    places.push(placed(route, base, plan))
   }
 
-  steps
+  places
 }
 
-// The step of a line in `column`, whose parent starts in column `edge`. One level comes before
-// lining up, since a body often starts just after a bracket that's open, and several levels come
-// after it. A twin only counts if none of those applies.
-fn step_under(edge: Int, column: Int, lined_up: Alignment?, twin: Int?, plan: Plan) -> Step {
+// The route of a line in `column`, whose parent is line `above` and starts in column `edge`. One
+// level comes before lining up, since a body often starts just after a bracket that's open, and
+// several levels come after it. A twin only counts if none of those applies.
+fn route_under(
+  above: Int,
+  edge: Int,
+  column: Int,
+  lined_up: Alignment?,
+  twin: Int?,
+  plan: Plan,
+) -> Route {
   proved require 0 <= edge < column <= max_column
   proved require if lined_up is some(:after_bracket(lead)) { lead >= 0 }
 
   distance = column - edge
-  if lined_up is some(:in_comment) { return :columns(distance) }
-  step = measured(distance, plan)
-  if step is :levels(1) { return step }
-  if lined_up is some(:after_bracket(lead)) {
+  by_unit = measured(distance, plan)
+  step: Step = match lined_up {
+    some(:in_comment) => :columns(distance)
+    _ if by_unit is :levels(1) => by_unit
+
     // A bracket with no tab before it moves just as its line does.
-    if distance <= lead { return :columns(distance) }
-    return :past_tab(PastTab { lead, rest: column - next_stop(edge + lead, plan.tab_width) })
+    some(:after_bracket(lead)) if distance <= lead => :columns(distance)
+    some(:after_bracket(lead)) => {
+      :past_tab(PastTab { lead, rest: column - next_stop(edge + lead, plan.tab_width) })
+    }
+    none if by_unit is :columns(_) and twin is not none => {
+      return Route { base_line: twin, step: :columns(0) }
+    }
+    none => by_unit
   }
 
-  if step is :columns(_) and twin is some(line) { :level_with(line) } else { step }
+  Route { base_line: above, step }
 }
 
 // A step is made of levels if the old unit goes into it evenly.
@@ -186,101 +200,76 @@ fn measured(step: Int, plan: Plan) -> Step {
   if step % width == 0 { :levels(step / width) } else { :columns(step) }
 }
 
-// Returns each line's new column, or none for a blank line.
-fn placed(bases: [Int?], steps: [Step?], plan: Plan) -> List<Int?> {
-  proved require can_be_placed(bases, steps)
-  claim result.size == steps.size and are_placed(result, bases, steps, plan)
+// Follows a route from column `base`.
+fn placed(route: Route, base: Int, plan: Plan) -> Place {
+  proved require route.step.is_sound() and 0 <= base <= max_column
+  claim result.base_line == route.base_line and result.is_sound(plan)
+  claim result.column == route.step.reach(base, plan) and result.distance == result.column - base
+  claim result.tabs == if plan.new_unit is :tab { route.step.level_count() } else { none }
 
-  var moved = List<Int?>()
-  for at, found in steps {
-    invariant moved.size == at and are_placed(moved, bases, steps, plan)
-
-    step = found else {
-      moved.push(none)
-      continue
-    }
-
-    base = new_base(bases[at], moved, plan)
-    column = match step {
-      :levels(count) => i128(base) + i128(count) * plan.new_unit.width(plan.tab_width)
-      :columns(count) => i128(base) + count
-      :past_tab(PastTab { lead, rest }) => i128(next_stop(base + lead, plan.tab_width)) + rest
-      :level_with(_) => i128(base)
-    }
-
-    // Even in the widest tabs, no text can reach this far.
-    if column > max_column { panic("the fitted text wouldn't fit in memory") }
-    moved.push(Int(column))
+  reached = match route.step {
+    :levels(count) => i128(base) + i128(count) * plan.new_unit.width(plan.tab_width)
+    :columns(count) => i128(base) + count
+    :past_tab(PastTab { lead, rest }) => i128(next_stop(base + lead, plan.tab_width)) + rest
   }
 
-  moved
+  // Even in the widest tabs, no text can reach this far.
+  if reached > max_column { panic("the fitted text wouldn't fit in memory") }
+  column = Int(reached)
+  tabs = if plan.new_unit is :tab and route.step is :levels(count) { some(count) } else { none }
+  Place { base_line: route.base_line, column, distance: column - base, tabs }
 }
 
-// The column that a line is placed from.
-fn new_base(base_line: Int?, moved: [Int?], plan: Plan) -> Int {
-  proved require if base_line is some(above) { 0 <= above < moved.size }
-  claim result == base_of(base_line, moved, plan)
-
-  if base_line is some(above) and moved[above] is some(column) { column } else { plan.target }
-}
-
-// Each line gets its base line's indentation and then its own step. So spaces that line it up stay
-// spaces, and it stays lined up at any tab width. But a line of tabs keeps them if it can, since a
-// build file's command needs its tab.
-fn written(lines: [Line], bases: [Int?], steps: [Step?], moved: [Int?], plan: Plan) -> List<Text> {
-  proved require lines.size == steps.size and can_be_placed(bases, steps)
-  proved require moved.size == steps.size and are_placed(moved, bases, steps, plan)
-  claim result.size == moved.size
+// Each line gets its base line's indentation and then its own step, unless it keeps its tabs. So
+// spaces that line it up stay spaces, and it stays lined up at any tab width.
+fn written(layout: Layout, places: [Place?], plan: Plan) -> List<Text> {
+  spec text = layout.source
+  proved require places.size == rows_of(text).size
+  proved require every line, place in places { is_place_of(place, text, line, plan) }
+  claim result.size == places.size
   claim every indent in result { columns.is_indent(indent) }
-  claim every at, start in moved {
-    if start is some(column) { columns.column_after(result[at], plan.tab_width) == column }
-  }
-
-  claim every at, start in moved {
-    if start is some(column) {
-      is_written(result, bases, steps, at, keeps_tabs(lines[at].indent, column, plan), plan)
+  claim every line, found in places {
+    if found is some(place) {
+      spells_place(result, line, rows_of(text)[line].indent, place, plan)
     }
   }
 
   var done = List<Text>()
-  for at, start in moved {
+  for at, found in places {
     invariant done.size == at
     invariant every indent in done { columns.is_indent(indent) }
     invariant every line in 0..at {
-      if moved[line] is some(column) { columns.column_after(done[line], plan.tab_width) == column }
-    }
-
-    invariant every line in 0..at {
-      if moved[line] is some(column) {
-        is_written(done, bases, steps, line, keeps_tabs(lines[line].indent, column, plan), plan)
+      if places[line] is some(place) {
+        spells_place(done, line, rows_of(text)[line].indent, place, plan)
       }
     }
 
-    column = start else {
+    place = found else {
       done.push("")
       continue
     }
 
-    if plan.new_unit is :tab and not lines[at].indent.has(' ') and column % plan.tab_width == 0 {
-      done.push(columns.spelled(column, :tabs, plan.tab_width))
+    if can_keep_tabs(layout.lines[at], place.column, plan) {
+      done.push(columns.spelled(place.column, :tabs, plan.tab_width))
       continue
     }
 
-    indent = match bases[at] {
-      some(above) => done[above]
+    base = match place.base_line {
+      some(line) => done[line]
       none => columns.spelled(plan.target, plan.new_unit.style(), plan.tab_width)
     }
 
-    levels = if plan.new_unit is :tab and steps[at] is some(:levels(count)) {
-      some(count)
-    } else {
-      none
-    }
-
-    done.push(extended(indent, column - new_base(bases[at], moved, plan), levels, plan.tab_width))
+    done.push(extended(base, place.distance, place.tabs, plan.tab_width))
   }
 
   done
+}
+
+// A line of tabs keeps them if it goes to a tab stop, since a build file's command needs its tab.
+fn can_keep_tabs(line: Line, column: Int, plan: Plan) -> Bool {
+  claim result == placing.keeps_tabs(line.indent, column, plan)
+
+  plan.new_unit is :tab and not line.indent.has(' ') and column % plan.tab_width == 0
 }
 
 // Returns `indent` and then `distance` more columns. Those are `tabs` tabs, if they can be tabs and

@@ -36,7 +36,7 @@ pub proof fn line_stays(text: Str, line: Int, plan: Plan) {
 
   claim wanted(text, plan)[line] == starts[line]
 
-  if base_line(text, line, plan) is some(above) { line_stays(text, above, plan) }
+  if base_line(text, line, plan) is some(base) { line_stays(text, base, plan) }
 }
 
 // Where a line goes from its parent, if its step is one old unit or it's lined up.
