@@ -1,35 +1,67 @@
 # indentation
 
-A Stet package that detects a text's indent unit, strips margins, shifts blocks, converts between
-tabs and spaces and fits a text to another unit. It changes only leading whitespace, and every line
-keeps its *parent*, the nearest earlier non-blank line that's indented less.
+This Stet package re-indents text. An editor would use it to fit pasted code to the code around it,
+and a documentation generator to tidy the examples that it lifts from comments.
 
-Add it to a project with `stet add PATH/TO/THIS/FOLDER text/indentation`, and then:
+It can guess a text's indent unit, strip a margin, shift a block, convert between tabs and spaces,
+and fit a text to another unit. It changes only the whitespace at the start of lines, and every line
+keeps its *parent*, which is the nearest earlier non-blank line that's indented less.
+
+## Fitting pasted code
+Make a new tool, and add this package to it:
+
+```sh
+stet new paste tool empty
+cd paste
+stet add PATH/TO/THIS/FOLDER text/indentation
+```
+
+Put this in `src/main.stet`. It pastes a loop that's indented by 2 spaces into a file that uses 4.
 
 ```stet
 import text/indentation
 
-const code = "if ready:\n    start()\n    wait()\n"
 const tab_width = 4
+const file = "def greet(names):\n    count = 0\n"
+const pasted = "for name in names:\n  print(name,\n        count)"
 
-expect indentation.detect(code, tab_width) == :clear(:spaces(4))
-expect indentation.convert(code, :tabs, tab_width) == "if ready:\n\tstart()\n\twait()\n"
-expect indentation.strip_margin("    a\r\n      b\r\n", tab_width) == "a\r\n  b\r\n"
+fn main() {
+  // Find the file's own unit, and use 4 spaces if it shows none.
+  unit = match indentation.detect(file, tab_width) {
+    :clear(found) | :mixed(found) => found
+    :missing => :spaces(4)
+  }
 
-// Stripping and fitting also empty blank lines.
-expect indentation.strip_margin("    a\n    \n      b\n", tab_width) == "a\n\n  b\n"
-
-// The body of line 0 can move left by two columns. By four, it would no longer be inside the `if`.
-expect indentation.shift(code, :body_of(0), -2, :spaces, tab_width) == "if ready:\n  start()\n  wait()\n"
-expect indentation.shift(code, :body_of(0), -4, :spaces, tab_width) fails :changes_parent(1)
-
-// This paste is indented by 2. It's fitted to tabs at column 4, and its arguments stay lined up.
-const paste = "if a:\n  call(x,\n       y)\n"
-expect indentation.fit(paste, :tab, 4, tab_width) == "\tif a:\n\t\tcall(x,\n\t\t     y)\n"
+  // The paste goes one level in. If the fit is refused, main fails and says why.
+  column = unit.width(tab_width)
+  Console.print(file + indentation.fit(pasted, unit, column, tab_width))
+}
 ```
 
-[demo/main.stet](demo/main.stet) is a whole program, which fits pasted code to a file.
+Then `stet run` prints the following. The loop now has the file's unit, and `count` is still lined up
+under `name`.
 
+```text
+def greet(names):
+    count = 0
+    for name in names:
+        print(name,
+              count)
+```
+
+[The demo](demo/main.stet) fits a paste to a file of tabs, and shows a refusal. Run it from this
+package's folder with `stet run demo/main.stet`.
+
+## What you can rely on
+It's proved, for every text, that a rewrite changes only leading whitespace, and keeps every line's
+ending and parent. It's also proved that each call follows the rules below, and is refused only when
+they say so. No proof says that code still means the same, or that a guess is what its author meant.
+
+It's only tested that the proofs' definitions, such as a line and a column, match the words on this
+page. Speed, memory, the wording of refusals and the demo are only tested too. The full lists are
+under "What's proved" and "What's only tested".
+
+## The calls
 | Call | What it returns |
 |-|-|
 | `detect(text, tab_width)` | `:clear(unit)`, `:mixed(unit)` or `:missing`. A unit is `:tab` or `:spaces(count)`. |
@@ -46,6 +78,17 @@ that's nested under it) or `:body_of(line)` (the same, without that line). A shi
 its parent may be outside the block.
 
 A fit fails with `:mixed_guess(unit)` or `:changes_parent(line)`, which is a `FitRefusal`.
+
+```stet
+const code = "if ready:\n    start()\n"
+
+expect indentation.convert(code, :tabs, 4) == "if ready:\n\tstart()\n"
+expect indentation.strip_margin("    a\r\n    \r\n      b\r\n", 4) == "a\r\n\r\n  b\r\n"
+
+// The body of line 0 can move left by two columns. By four, it would no longer be inside the `if`.
+expect indentation.shift(code, :body_of(0), -2, :spaces, 4) == "if ready:\n  start()\n"
+expect indentation.shift(code, :body_of(0), -4, :spaces, 4) fails :changes_parent(1)
+```
 
 ## How a text is read
 - Lines and columns are counted from 0. A line ends with LF, CR LF or CR. As in an editor, a text
@@ -136,18 +179,34 @@ these that applies, and none of them moves it:
   before it, and otherwise it's spaces.
 
 ## Limits
+### Every call
+- Whitespace before a byte order mark isn't indentation. It never changes and takes up no columns,
+  so the first line counts as less indented than it looks.
+- A line with only a form feed or a no-break space isn't blank, so it can end a block or hide a
+  margin.
+
+### Every rewrite
+- Converting, stripping, shifting and fitting treat the lines inside a multi-line string like any
+  others, blank or not. So any of the four can change the string's value.
+
+### Guessing
+These affect a fit too, since it uses the guess and finds lined-up lines in the same way.
 - A wide or combining character is one column, whatever an editor shows. So under `名前(x,` a line is
   lined up at 3 spaces, and at 5 it votes.
 - Only a line that begins with `/*` and has no `*/` opens a comment. So ` * c` under `x; /* a` votes
   for 1 space.
 - A comment after an opening bracket can make a body look lined up, and an ignored line doesn't mix
   the styles. So at width 8, a tab under `if (a) { // x` leaves a text of spaces clear.
-- Whitespace before a byte order mark isn't indentation. It never changes and takes up no columns,
-  so the first line counts as less indented than it looks.
+
+### Shifting
 - Any non-blank line that's indented no more than a block's heading ends that block. So a comment in
   column 0 can make a shift move only part of a function.
-- A line with only a form feed or a no-break space isn't blank, so it can end a block or hide a
-  margin.
+
+### Stripping and fitting
+- A blank line that ends with an LF keeps its whitespace if the line before it ends with a lone CR,
+  as in `"a\r  \nb"`. Emptying it would join those two endings into one CR LF, and lose a line.
+
+### Fitting
 - A line under a list item's `- ` isn't lined up, so a fit to another unit can break data that's
   written in such lists. To 4 spaces, `"a:\n  - b: 1\n    c: 2\n"` gets `b` in column 6 and `c` in
   column 8.
@@ -158,20 +217,14 @@ these that applies, and none of them moves it:
   and leaves `t` in column 4. Lines that aren't even have no twins, so it can separate those too.
 - The first line of a block has no twin. If an oddly indented comment comes just before it, it keeps
   its step from that comment. So from 4 spaces to 8, `"a:\n    b:\n  # x\n        c\n"` gets both `b:`
-  and `c` in column 8.
-- A fit moves the lines inside a multi-line string like any others, which can change its value.
-- A blank line inside a multi-line string is emptied like any other, by a strip or a fit. That can
-  change the string's value too.
-- A blank line that ends with an LF keeps its whitespace if the line before it ends with a lone CR,
-  as in `"a\r  \nb"`. Emptying it would join those two endings into one CR LF, and lose a line.
+  and `c` in column 8. Every parent is kept, so the fit goes through.
 
 ## What's proved
 These hold for every text and tab width, in any call that doesn't run out of memory.
 
 They're about columns and parents as this page defines them, which isn't always how they look or how
 a language reads them. **No proof says that code still means the same,** or that a guess is the unit
-that its author meant. Any call that rewrites a text can change a multi-line string. "Limits" has other
-ways in which a call can break working code.
+that its author meant. "Limits" lists some ways in which a call can break working code.
 
 ### Every rewrite
 - Converting, stripping, shifting and fitting change nothing but the whitespace at the start of
@@ -243,7 +296,8 @@ twin.
 
 ## What's only tested
 - That those definitions mean what this page says. Every call is compared with examples, and with a
-  plain model that shares no code with them.
+  plain model that shares no code with them. Each call's examples are in [tests/](tests), and its
+  model is in [tests/models/](tests/models).
 - A unit's `style()` and `width(tab_width)`, the wording of a refusal, and the demo.
 - Speed and memory, which grow in step with the text and the result. By hand, each call took under
   1.5 seconds and 850 MB on 100 MB of source code in 4 million lines. Each line costs up to about
