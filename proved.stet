@@ -248,7 +248,11 @@ pub proof fn a_text_of_tabs_keeps_them(
 
   every_line_stays(text, plan)
   if fit(text, :tab, target, tab_width, given) returns fitted {
-    same_columns_take_the_same_tabs(text, fitted, plan)
+    prove every at, row in rows_of(text) {
+      row.content.size == 0 or rows_of(fitted)[at] == row
+    } by {
+      if row.content.size > 0 { same_column_takes_the_same_tabs(text, fitted, at, plan) }
+    }
   }
 }
 

@@ -63,28 +63,26 @@ proof fn every_line_stays(text: Str, plan: Plan) {
   }
 }
 
-proof fn same_columns_take_the_same_tabs(text: Str, fitted: Str, plan: Plan) {
+proof fn same_column_takes_the_same_tabs(text: Str, fitted: Str, line: Int, plan: Plan) {
   spec tab_width = plan.tab_width
   spec before = starts_of(text, tab_width)
 
   require has_only_tabs(text) and plan.new_unit is :tab
+  require rows.rows_match(rows_of(text), rows_of(fitted))
   require placing.wanted(text, plan) == before and starts_of(fitted, tab_width) == before
-  require every at, start in before {
-    start is none or placing.is_written(rows_of(fitted).map(row => row.indent), text, at, plan)
-  }
+  require 0 <= line < before.size and rows_of(text)[line].content.size > 0
+  require placing.is_written(rows_of(fitted).map(row => row.indent), text, line, plan)
 
-  claim every at, row in rows_of(text) {
-    row.content.size == 0 or rows_of(fitted)[at].indent == row.indent
-  } by {
-    if row.content.size > 0 {
-      rows.every_row_is_well_formed(text)
-      rows.every_row_is_well_formed(fitted)
-      prove rows.is_row(row) and rows.is_row(rows_of(fitted)[at])
-      columns.step_adds_up(row.indent, 0, tab_width)
-      prove placing.keeps_tabs(row.indent, placing.new_column(text, at, plan), plan)
-      prove not rows_of(fitted)[at].indent.has(' ')
-      columns.step_adds_up(rows_of(fitted)[at].indent, 0, tab_width)
-      prove rows_of(fitted)[at].indent.size == row.indent.size
-    }
-  }
+  claim rows_of(fitted)[line] == rows_of(text)[line]
+
+  row = rows_of(text)[line]
+  rows.every_row_is_well_formed(text)
+  rows.every_row_is_well_formed(fitted)
+  prove rows.is_row(row) and rows.is_row(rows_of(fitted)[line])
+  columns.step_adds_up(row.indent, 0, tab_width)
+  prove placing.keeps_tabs(row.indent, placing.new_column(text, line, plan), plan)
+  prove not rows_of(fitted)[line].indent.has(' ')
+  columns.step_adds_up(rows_of(fitted)[line].indent, 0, tab_width)
+  prove rows_of(fitted)[line].indent.size == row.indent.size
+  prove rows_of(fitted)[line].indent == row.indent
 }
