@@ -121,8 +121,9 @@ spec fn nearest_of(starts: [Int?], line: Int, wanted: Indented) -> Int? {
   starts[..line].find_last_where(start => is_indented(start, wanted, starts[line]))
 }
 
-// Returns, for each non-blank line, the nearest earlier one that's indented as `wanted`.
-fn nearest_earlier(starts: [Int?], wanted: Indented) -> List<Int?> {
+// Returns, for each non-blank line, the nearest earlier one that's indented as `wanted`. It's
+// inline so that neither caller's loop has to test which that is.
+inline fn nearest_earlier(starts: [Int?], wanted: Indented) -> List<Int?> {
   claim result.size == starts.size
   claim every line in 0..starts.size { result[line] == nearest_of(starts, line, wanted) }
 
