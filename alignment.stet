@@ -62,7 +62,6 @@ pub fn alignments(
   // line, a parent's cursor only has to move right, and its columns are counted once for all its
   // children.
   for at, parent in reverse parents {
-    invariant shapes.size == starts.size and found.size == starts.size
     invariant every line, kept in shapes {
       if kept is some(shape) { shape.describes(rows_of(text)[line], tab_width) }
     }

@@ -101,6 +101,7 @@ pub fn twins(starts: [Int?], least: Int, unit_width: UnitWidth?) -> List<Int?> {
     if start is some(column) and (column - least) % width == 0 { start } else { none }
   })
 
+  // The spec function hides the uneven lines separately, so that a slip in either one is caught.
   prove even == even_only(starts, unit_width)
   nearest = nearest_earlier(even, :no_more)
   List.filled_by(starts.size, line => {

@@ -89,7 +89,6 @@ pub proof fn twins_stay_level(text: Str, twin: Int, line: Int, plan: Plan) {
   claim wanted(text, plan)[line] == wanted(text, plan)[twin]
 
   prove starts[twin] == starts[line]
-  prove old_column(text, twin, plan) == old_column(text, line, plan)
   if followed_twin(text, line, plan) is none {
     if parent_of(starts, line) is some(above) and plan.old_unit is some(unit) {
       multiples_subtract(

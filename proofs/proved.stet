@@ -76,6 +76,8 @@ proof fn same_column_takes_the_same_tabs(text: Str, fitted: Str, line: Int, plan
   claim rows_of(fitted)[line] == rows_of(text)[line]
 
   row = rows_of(text)[line]
+
+  // Both indentations are only whitespace, so with no space in either, they're only tabs.
   rows.every_row_is_well_formed(text)
   rows.every_row_is_well_formed(fitted)
   prove rows.is_row(row) and rows.is_row(rows_of(fitted)[line])
@@ -84,5 +86,4 @@ proof fn same_column_takes_the_same_tabs(text: Str, fitted: Str, line: Int, plan
   prove not rows_of(fitted)[line].indent.has(' ')
   columns.step_adds_up(rows_of(fitted)[line].indent, 0, tab_width)
   prove rows_of(fitted)[line].indent.size == row.indent.size
-  prove rows_of(fitted)[line].indent == row.indent
 }
