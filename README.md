@@ -300,8 +300,8 @@ twin.
   model is in [tests/models/](tests/models).
 - A unit's `style()` and `width(tab_width)`, the wording of a refusal, and the demo.
 - Speed and memory, which grow in step with the text and the result. By hand, each call took under
-  1.5 seconds and 850 MB on 100 MB of source code in 4 million lines. Each line costs up to about
-  170 bytes, so 10 MB of nothing but line endings takes over 1 GB.
+  1.5 seconds and 700 MB on 100 MB of source code in 4 million lines. Each line costs up to about
+  150 bytes, so 10 MB of nothing but line endings takes over 1 GB.
 
 ## What's checked at run time
 A tab width outside its range, or a shift of more than 2^48 columns to the right, is a caller's
